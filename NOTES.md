@@ -1,0 +1,18 @@
+# Notes
+
+## Open questions about the spec
+- **Does the burrow run both ways?** The spec has the player sharing and inferring. Here the twin
+  may reply, but only with the room that the player's message left, so the limit covers both.
+- **What "really conflicts"?** Here it's two different answers to one question, or two answers that
+  take opposite sides on one matter, such as whether the hedgehog can swim. Both ends count as one
+  hedgehog, so the player can also contradict themselves.
+- **How is the game won?** The spec doesn't say. The hare drops after nine laps, unless he has caught
+  three conflicts by then.
+
+## Rules that must always hold
+1. My twin knows only what she has heard herself or been sent.
+2. The hare grows suspicious only over two answers that really conflict, and he can quote both.
+3. No message through the burrow carries more facts than the limit that I was told.
+4. My twin keeps to the habits that I was told, and the hare's remarks about her are true.
+5. At the end I see both conversations side by side, with nothing that was answered left out.
+6. A line that I mistype costs me nothing.
