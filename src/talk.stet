@@ -1,0 +1,65 @@
+// What the hare can ask, what a hedgehog can answer, and which answers can't both be true.
+import ./repertoire
+
+// Each question is worded so that only one answer to it can be true.
+pub table Topic | subject: Str      | question: Str {
+  surname       | "your name"       | "What is your name?"
+  breakfast     | "your breakfast"  | "What was the first thing you ate today?"
+  birthplace    | "your birthplace" | "Where were you born?"
+  home          | "your home"       | "Where do you live?"
+  secret        | "your secret"     | "What is the one secret of your speed?"
+  coach         | "your coach"      | "Who was your first coach?"
+  fear          | "your worst fear" | "What is your worst fear?"
+  job           | "your job"        | "What is your main line of work?"
+  age           | "your age"        | "How old are you?"
+  prize         | "the prize money" | "What will you spend the prize money on?"
+  best_day      | "your best day"   | "What was the best day of your life?"
+  treasure      | "your treasure"   | "What is your most treasured possession?"
+  legs          | "your legs"       | "What made your legs so crooked?"
+  book          | "your book"       | "What is your favourite book?"
+  holiday       | "your holiday"    | "Where did you spend your last holiday?"
+  spines        | "your spines"     | "Exactly how many spines have you got?"
+  midnight      | "last night"      | "Where were you at midnight last night?"
+  friend        | "your friend"     | "Who is your best friend?"
+  motto         | "your motto"      | "What is your family motto?"
+  first_word    | "your first word" | "What was your first word?"
+}
+
+// Every topic has one answer in each style.
+pub type Style = grand | cosy | gloomy
+
+pub data Answer { topic: Topic, style: Style }
+
+// Things that answers on several topics let slip.
+pub table Matter | yes: Str             | no: Str {
+  swimming       | "you can swim"       | "you can't swim"
+  reading        | "you can read"       | "you can't read"
+  marriage       | "you have a wife"    | "you have never married"
+  family         | "you have siblings"  | "you're an only child"
+  travel         | "you've been abroad" | "you've never been abroad"
+}
+
+pub type Stance = yes(Matter) | no(Matter)
+
+pub fn Answer.line(self) -> Str { repertoire.entry(self).line }
+
+pub fn Answer.stance(self) -> Stance? { repertoire.entry(self).stance }
+
+// Whether the two answers can't both be true of one hedgehog.
+pub fn conflict(a: Answer, b: Answer) -> Bool {
+  if a.topic == b.topic { return a.style != b.style }
+  match (a.stance(), b.stance()) {
+    (some(:yes(one)), some(:no(other))) | (some(:no(one)), some(:yes(other))) => one == other
+    else => false
+  }
+}
+
+pub proof fn conflict_is_mutual(a: Answer, b: Answer) {
+  claim conflict(a, b) == conflict(b, a)
+  claim not conflict(a, a)
+}
+
+// Nobody can be cornered on a new topic, since each has an answer that lets nothing slip.
+claim every topic: Topic {
+  Style.all.any(style => Answer { topic, style }.stance() is none)
+}

@@ -1,0 +1,35 @@
+const swims = Answer { topic: :holiday, style: :cosy }
+const tows_a_swan = Answer { topic: :best_day, style: :grand }
+const sinks = Answer { topic: :midnight, style: :gloomy }
+const cannot_read = Answer { topic: :book, style: :cosy }
+
+test "two answers to one question conflict" {
+  expect conflict(Answer { topic: :age, style: :grand }, Answer { topic: :age, style: :cosy })
+}
+
+test "answers to different questions conflict only on opposite sides of one matter" {
+  expect conflict(swims, sinks)
+  expect not conflict(swims, tows_a_swan)
+  expect not conflict(swims, cannot_read)
+  expect not conflict(sinks, Answer { topic: :age, style: :grand })
+}
+
+// Reads a stance from the words alone, as a player has to.
+fn stance_in(line: Str) -> Stance? {
+  if line.contains("can't swim") { return :no(:swimming) }
+  if line.contains("swam") or line.contains("swimming") { return :yes(:swimming) }
+  if line.contains("can't read") { return :no(:reading) }
+  if line.contains("I read") { return :yes(:reading) }
+  if line.contains("never married") or line.contains("never did marry") { return :no(:marriage) }
+  if line.contains("wife") { return :yes(:marriage) }
+  if line.contains("only child") { return :no(:family) }
+  if line.contains("brother") or line.contains("sister") { return :yes(:family) }
+  if line.contains("never been abroad") { return :no(:travel) }
+  if line.lower_ascii().contains("abroad") or line.contains("Rome") { return :yes(:travel) }
+  none
+}
+
+test "an answer takes a side only if its words do" {
+  answer = Answer { topic: each(Topic.all), style: each(Style.all) }
+  expect answer.stance() == stance_in(answer.line())
+}
