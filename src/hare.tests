@@ -1,0 +1,43 @@
+import ./talk { Style, Topic }
+
+fn said(lap: Int, topic: Topic, style: Style) -> Remembered {
+  Remembered {
+    lap,
+    end: if lap % 2 == 1 { :top } else { :bottom },
+    answer: Answer { topic, style },
+  }
+}
+
+test "he quotes both answers when a question gets two" {
+  var hare = Hare.new()
+  expect hare.listen(said(1, :age, :grand)) is none
+  expect hare.listen(said(1, :job, :cosy)) is none
+  expect hare.listen(said(2, :age, :cosy))
+    == Doubt { earlier: said(1, :age, :grand), later: said(2, :age, :cosy) }
+}
+
+test "he catches a hedgehog that contradicts itself at one end" {
+  var hare = Hare.new()
+  expect hare.listen(said(1, :holiday, :cosy)) is none
+  expect hare.listen(said(1, :fear, :cosy)) is not none
+}
+
+test "one slip is counted once, however often it's repeated" {
+  var hare = Hare.new()
+  for (lap, topic) in [(1, Topic.holiday), (1, Topic.fear), (2, Topic.holiday), (2, Topic.fear)] {
+    _ = hare.listen(said(lap, topic, :cosy))
+  }
+
+  expect hare.doubts.size == 1
+}
+
+test "the third doubt makes him sure" {
+  var hare = Hare.new()
+  for topic in [Topic.age, Topic.motto, Topic.friend] {
+    _ = hare.listen(said(1, topic, :grand))
+    expect not hare.is_sure()
+    _ = hare.listen(said(2, topic, :gloomy))
+  }
+
+  expect hare.is_sure()
+}
