@@ -1,0 +1,79 @@
+// The twin at the bottom of the field. Her answers come from her habit, the hare's mood and what
+// she knows, and she has no way to see anything else.
+import ./talk { Answer, Style, Topic, conflict }
+
+pub type Mood = smug | weary | cross
+
+// The style that she improvises in, for each of the hare's moods.
+pub table Habit | if_smug: Style | if_weary: Style | if_cross: Style {
+  obliging      | :grand         | :cosy           | :gloomy
+  contrary      | :gloomy        | :grand          | :cosy
+  peculiar      | :cosy          | :gloomy         | :grand
+}
+
+pub fn Habit.style_for(self, mood: Mood) -> Style {
+  match mood {
+    :smug => @if_smug
+    :weary => @if_weary
+    :cross => @if_cross
+  }
+}
+
+// A player who spreads three inventions over the three styles always has one that she would match.
+claim every habit: Habit {
+  Style.all.all(style => Mood.all.any(mood => habit.style_for(mood) == style))
+}
+
+// Why she gave an answer. She dodges when her habit would conflict with something that she knows.
+pub type Reason = knew | habit | dodged
+
+pub data Reply { answer: Answer, reason: Reason }
+
+pub type Twin { pub readonly habit: Habit, pub readonly knows: List<Answer> = [] }
+
+pub fn Twin.new(habit: Habit) -> Twin { Twin { habit } }
+
+pub fn Twin.learn(edit self, fact: Answer) {
+  claim @knows == old @knows + [fact]
+
+  @knows.push(fact)
+}
+
+pub fn Twin.reply(self, topic: Topic, mood: Mood) -> Reply {
+  claim result.answer.topic == topic
+
+  // If she knows an answer to the question, she gives it.
+  claim if @knows.any(fact => fact.topic == topic) { @knows.has(result.answer) }
+
+  // Otherwise she follows her habit, unless she knows that it would conflict.
+  spec usual = Answer { topic, style: @habit.style_for(mood) }
+  claim if @knows.all(fact => fact.topic != topic and not conflict(fact, usual)) {
+    result.answer == usual
+  }
+
+  // She never makes up something that conflicts with what she knows.
+  claim @knows.has(result.answer) or @knows.all(fact => not conflict(fact, result.answer))
+
+  if @knows.first_where(fact => fact.topic == topic) is some(known) {
+    return Reply { answer: known, reason: :knew }
+  }
+
+  first = Answer { topic, style: @habit.style_for(mood) }
+  if @is_safe(first) { return Reply { answer: first, reason: :habit } }
+
+  // One of a topic's three answers lets nothing slip, so if two are unsafe, the third is safe.
+  second = next_style(first)
+  Reply { answer: if @is_safe(second) { second } else { next_style(second) }, reason: :dodged }
+}
+
+fn Twin.is_safe(self, answer: Answer) -> Bool { @knows.all(fact => not conflict(fact, answer)) }
+
+fn next_style(answer: Answer) -> Answer {
+  style: Style = match answer.style {
+    :grand => :cosy
+    :cosy => :gloomy
+    :gloomy => :grand
+  }
+
+  Answer { ..answer, style }
+}
