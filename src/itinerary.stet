@@ -1,0 +1,85 @@
+// What the hare will ask on each lap, and in what mood. It's all dealt before the race, so nothing
+// that the player says can reach the twin through his questions.
+import random { Rng }
+import ./hare { End }
+import ./talk { Topic }
+import ./twin { Mood }
+
+const topics_for_player = 3
+
+// What he lets slip about an invention of the twin's, just before he checks it with the player.
+pub type Remark = hint | was(Mood) | was_not(Mood)
+
+pub data Question {
+  topic: Topic,
+  mood: Mood,
+  // He asked it at the other end a lap ago.
+  is_check: Bool = false,
+  // He yawns at the answer, and won't check it.
+  is_dull: Bool = false,
+  remark: Remark? = none,
+}
+
+pub data Lap { end: End, questions: List<Question> }
+
+type Clue = hint | mood | other_mood | silence
+
+// A round is a lap to the player and a lap to the twin, who invents one answer for each clue. Later
+// rounds leave more to be worked out.
+table Round | has_dull_topic: Bool | first_clue: Clue | second_clue: Clue {
+  opening   | true                 | :hint            | :mood
+  second    | true                 | :mood            | :silence
+  third     | false                | :hint            | :other_mood
+  closing   | false                | :other_mood      | :other_mood
+}
+
+pub fn deal(edit rng: Rng) -> List<Lap> {
+  var deck = copy Topic.all[..]
+  rng.shuffle(edit deck)
+
+  var laps = List<Lap>(), checks_for_player = List<Question>()
+  for round in Round.all {
+    var mood = Mood.all[rng.below(Mood.all.size)]
+    dull_at: Int? = if round.has_dull_topic { rng.below(topics_for_player) } else { none }
+    var for_player = replace(edit checks_for_player, []), for_twin = List<Question>()
+    for at in 0..topics_for_player {
+      question = Question { topic: draw(edit deck), mood, is_dull: dull_at == at }
+      for_player.push(question)
+      if not question.is_dull { for_twin.push(Question { ..question, is_check: true }) }
+    }
+
+    for clue in [round.first_clue, round.second_clue] {
+      (next, avoided) = swing(mood, edit rng)
+      mood = next
+      question = Question { topic: draw(edit deck), mood }
+      for_twin.push(question)
+      checks_for_player.push(Question {
+        ..question,
+        is_check: true,
+        remark: remark(clue, mood, avoided),
+      })
+    }
+
+    laps.push(Lap { end: :top, questions: for_player })
+    laps.push(Lap { end: :bottom, questions: for_twin })
+  }
+
+  laps.push(Lap { end: :top, questions: checks_for_player })
+  laps
+}
+
+fn draw(edit deck: List<Topic>) -> Topic { deck.pop() else panic("the rounds need more topics") }
+
+// Returns the two other moods: the one that he changes to, and the one that he doesn't.
+fn swing(from: Mood, edit rng: Rng) -> (Mood, Mood) {
+  others = Mood.all.filter(mood => mood != from)
+  chosen = rng.below(2)
+  (others[chosen], others[1 - chosen])
+}
+
+table remark(clue: Clue, mood: Mood, avoided: Mood) -> Remark? {
+  :hint       | _ | _ => :hint
+  :mood       | _ | _ => :was(mood)
+  :other_mood | _ | _ => :was_not(avoided)
+  :silence    | _ | _ => none
+}
