@@ -1,0 +1,135 @@
+// One race, with no words of its own: whose turn it is, and who hears what.
+import random
+import ./burrow { Burrow, Limit, Message }
+import ./hare { Doubt, End, Hare, Remembered }
+import ./itinerary { Lap, Question }
+import ./talk { Answer, Style, Topic }
+import ./twin { Habit, Reason, Twin }
+
+// A question and its answer. Only the twin's answers have a reason.
+pub data Exchange { question: Question, said: Remembered, reason: Reason?, doubt: Doubt? }
+
+pub type Ending = hare_drops | found_out
+
+pub type Turn = question(Question) | burrow | over(Ending)
+
+pub type Race {
+  pub readonly laps: List<Lap>,
+  // The number of the lap that the hare has just run, from 1.
+  pub readonly lap: Int = 1,
+  // How many of that lap's questions have been answered.
+  answered: Int = 0,
+  pub readonly hare: Hare,
+  pub readonly twin: Twin,
+  pub readonly burrow: Burrow,
+  pub readonly exchanges: List<Exchange> = [],
+}
+  // The twin knows only what she has heard herself or been sent.
+  claim every fact in @twin.knows {
+    @exchanges.any(exchange => is_heard_by_twin(exchange, fact))
+      or @burrow.messages.any(message => is_sent_to_twin(message, fact))
+  }
+
+  // The hare remembers just what was said, so whatever he quotes is in the record.
+  claim @hare.heard == @exchanges.map(exchange => exchange.said)
+
+// She hears her own answer, and the one that he quotes against it.
+spec fn is_heard_by_twin(exchange: Exchange, fact: Answer) -> Bool {
+  exchange.said.end == :bottom
+    and (exchange.said.answer == fact
+      or (exchange.doubt is some(doubt) and doubt.earlier.answer == fact))
+}
+
+spec fn is_sent_to_twin(message: Message, fact: Answer) -> Bool {
+  message.direction == :to_twin and message.facts.has(fact)
+}
+
+pub fn Race.new(seed: Int, limit: Limit) -> Race {
+  claim result.burrow.limit == limit
+
+  var rng = random.new(seed)
+  habit = Habit.all[rng.below(Habit.all.size)]
+  Race {
+    laps: itinerary.deal(edit rng),
+    hare: Hare.new(),
+    twin: Twin.new(habit),
+    burrow: Burrow.new(limit),
+  }
+}
+
+pub fn Race.turn(self) -> Turn {
+  if @hare.is_sure() { return :over(:found_out) }
+  if @laps[@lap - 1].questions.get(@answered) is some(question) { return :question(question) }
+  if @lap == @laps.size { :over(:hare_drops) } else { :burrow }
+}
+
+// Gives the player's answer to the question that's waiting.
+pub fn Race.answer(edit self, style: Style) -> Exchange {
+  claim @exchanges == old @exchanges + [result]
+  claim result.said.end == :top and result.said.answer.style == style
+  claim identical(@twin, old @twin) and identical(@burrow, old @burrow)
+
+  :question(question) = @turn() else panic("no question is waiting")
+  said = Remembered { lap: @lap, end: :top, answer: Answer { topic: question.topic, style } }
+  exchange = Exchange { question, said, reason: none, doubt: @hare.listen(said) }
+  @exchanges.push(exchange)
+  @answered += 1
+  exchange
+}
+
+// Sends facts to the twin, and plays her whole lap. Returns the facts that she sends back, which
+// are her inventions, latest first.
+pub fn Race.send(edit self, facts: [Answer]) -> List<Answer> {
+  require @turn() is :burrow
+
+  claim fails == (facts.size > @burrow.limit)
+  claim if fails { identical(self, old self) }
+  claim if succeeds { facts.size + result.size <= @burrow.limit }
+  claim @burrow.limit == old @burrow.limit
+
+  @deliver(facts)
+  @run_a_lap()
+  while @turn() is :question(question) { @let_twin_answer(question) }
+  if @hare.is_sure() { return [] }
+
+  reply = @burrow.reply(@inventions(@lap).reversed())
+  @run_a_lap()
+  reply
+}
+
+fn Race.deliver(edit self, facts: [Answer]) {
+  @burrow.send(facts)
+  for fact in facts { @twin.learn(fact) }
+}
+
+fn Race.run_a_lap(edit self) {
+  @lap += 1
+  @answered = 0
+}
+
+fn Race.let_twin_answer(edit self, question: Question) {
+  reply = @twin.reply(question.topic, question.mood)
+  said = Remembered { lap: @lap, end: :bottom, answer: reply.answer }
+  doubt = @hare.listen(said)
+  @exchanges.push(Exchange { question, said, reason: reply.reason, doubt })
+  @answered += 1
+
+  @twin.learn(reply.answer)
+  if doubt is some(raised) { @twin.learn(raised.earlier.answer) }
+}
+
+pub fn Race.exchanges_on(self, lap: Int) -> List<Exchange> {
+  @exchanges.filter(exchange => exchange.said.lap == lap)
+}
+
+// The answers to the questions that were new on a lap.
+pub fn Race.inventions(self, lap: Int) -> List<Answer> {
+  @exchanges_on(lap)
+    .filter(exchange => not exchange.question.is_check)
+    .map(exchange => exchange.said.answer)
+}
+
+// The hare asks about a topic at most once at each end.
+pub fn Race.exchange_about(self, topic: Topic, end: End) -> Exchange? {
+  @exchanges.first_where(exchange => exchange.question.topic == topic and exchange.said.end == end)
+}
