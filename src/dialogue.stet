@@ -1,0 +1,68 @@
+// The hare's words, which are the same during the race and in the record at the end.
+import ./hare { Doubt, Remembered }
+import ./itinerary { Question }
+import ./race { Exchange, Race }
+import ./repertoire
+import ./talk { Answer }
+
+const check_openings: List<Text> = [
+  "Remind me.", "Humour me.", "Once more, please.", "Just checking.",
+]
+
+// What he says when the two ends agree.
+const agreements: List<Text> = [
+  "Word for word. Drat.",
+  "Yes, that's what you said. I had hoped I'd dreamt it.",
+  "It's no better the second time.",
+  "Same answer. Same nose. Same awful little smile.",
+  "Correct. Why do I feel that I'm the one who has failed?",
+  "You even pause in the same place.",
+  "So you said. And you aren't even damp.",
+  "Nobody would make that up twice.",
+  "Quite so. I must be running in a circle.",
+  "I ran a whole field to hear that again.",
+]
+
+pub fn asking(question: Question) -> Text {
+  if not question.is_check { return question.topic.question }
+  "{check_openings[Int(question.topic) % check_openings.size]} {question.topic.question}"
+}
+
+// What he lets slip about the twin's answer to this question, before he asks it again.
+pub fn remark(race: Race, question: Question) -> Text? {
+  subject = question.topic.subject
+  match try question.remark {
+    :hint => {
+      hers = race.exchange_about(question.topic, :bottom) else panic("she answered a lap ago")
+      "I keep thinking about {subject}. {repertoire.entry(hers.said.answer).hint}"
+    }
+    :was(mood) => "Forgive me for being so {mood.name} when I asked about {subject}."
+    :was_not(mood) => "Say what you like, I wasn't {mood.name} when I asked about {subject}."
+  }
+}
+
+// `earlier` is the part of the record that comes before the exchange, so that he doesn't run out of
+// ways to agree too soon.
+pub fn reaction(exchange: Exchange, earlier: [Exchange]) -> Text {
+  if exchange.doubt is some(doubt) { return accusation(doubt) }
+  if not exchange.question.is_check { return repertoire.entry(exchange.said.answer).retort }
+  agreed = earlier.count(past => past.question.is_check and past.doubt is none)
+  agreements[agreed % agreements.size]
+}
+
+// Quotes both answers in full, and says why they conflict.
+pub fn accusation(doubt: Doubt) -> Text {
+  "Hold on. {quotation(doubt.earlier)} {quotation(doubt.later)} {objection(doubt.earlier.answer, doubt.later.answer)}"
+}
+
+fn quotation(said: Remembered) -> Text {
+  "On lap {said.lap}, about {said.answer.topic.subject}, you said \"{said.answer.line()}\""
+}
+
+fn objection(earlier: Answer, later: Answer) -> Text {
+  if earlier.topic == later.topic { return "Well, which is it?" }
+  match earlier.stance() else panic("answers on two topics conflict only by their stances") {
+    :yes(matter) => "So {matter.yes}, and {matter.no}?"
+    :no(matter) => "So {matter.no}, and {matter.yes}?"
+  }
+}
