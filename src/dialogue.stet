@@ -52,7 +52,8 @@ pub fn reaction(exchange: Exchange, earlier: [Exchange]) -> Text {
 
 // Quotes both answers in full, and says why they conflict.
 pub fn accusation(doubt: Doubt) -> Text {
-  "Hold on. {quotation(doubt.earlier)} {quotation(doubt.later)} {objection(doubt.earlier.answer, doubt.later.answer)}"
+  why = objection(doubt.earlier.answer, doubt.later.answer)
+  "Hold on. {quotation(doubt.earlier)} {quotation(doubt.later)} {why}"
 }
 
 fn quotation(said: Remembered) -> Text {

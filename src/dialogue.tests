@@ -13,8 +13,9 @@ test "he says why answers on two topics conflict" {
     Answer { topic: :midnight, style: :gloomy },
   )
   expect accusation(doubt)
-    == "Hold on. On lap 1, about your best day, you said \"The day I swam the millpond, towing a swan.\" "
-      + "On lap 4, about last night, you said \"At the bottom of the pond. I can't swim, so I walked.\" "
+    == "Hold on. On lap 1, about your best day, you said "
+      + "\"The day I swam the millpond, towing a swan.\" On lap 4, about last night, you said "
+      + "\"At the bottom of the pond. I can't swim, so I walked.\" "
       + "So you can swim, and you can't swim?"
 }
 

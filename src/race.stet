@@ -4,7 +4,7 @@ import ./burrow { Burrow, Limit, Message }
 import ./hare { Doubt, End, Hare, Remembered }
 import ./itinerary { Lap, Question }
 import ./talk { Answer, Style, Topic }
-import ./twin { Habit, Reason, Twin }
+import ./twin { Habit, Mood, Reason, Twin }
 
 // A question and its answer. Only the twin's answers have a reason.
 pub data Exchange { question: Question, said: Remembered, reason: Reason?, doubt: Doubt? }
@@ -133,3 +133,6 @@ pub fn Race.inventions(self, lap: Int) -> List<Answer> {
 pub fn Race.exchange_about(self, topic: Topic, end: End) -> Exchange? {
   @exchanges.first_where(exchange => exchange.question.topic == topic and exchange.said.end == end)
 }
+
+// The mood in which the hare leaves the player after a lap, and so reaches the twin.
+pub fn Race.parting_mood(self, lap: Int) -> Mood { @laps[lap].questions[0].mood }

@@ -1,0 +1,76 @@
+// Turns each line that the player types into a move in the race, and the lines to print.
+import ./burrow { Limit, TooManyFacts }
+import ./race { Race }
+import ./screen { Page }
+import ./typing
+
+pub type Game { pub readonly race: Race, pub readonly is_over: Bool = false }
+
+pub fn Game.new(seed: Int, limit: Limit) -> Game { Game { race: Race.new(seed, limit) } }
+
+pub fn Game.opening(self) -> Page {
+  var page = Page.new()
+  page.add("BOTH OF US ARE HEDGEHOG")
+  page.rules(@race)
+  page.arrival(@race)
+  @prompt(edit page)
+  page
+}
+
+pub fn Game.respond(edit self, typed: Str) -> Page {
+  var page = Page.new()
+  match typed.trim().lower_ascii() {
+    "quit" | "q" => return @quit()
+    "help" | "?" => page.rules(@race)
+    line => if @race.turn() is :burrow { @send(line, edit page) } else { @answer(line, edit page) }
+  }
+
+  @prompt(edit page)
+  @is_over = @race.turn() is :over(_)
+  page
+}
+
+pub fn Game.quit(edit self) -> Page {
+  @is_over = true
+  var page = Page.new()
+  page.paragraph(
+    "You curl into a ball. So, a moment later, does a dot at the far end of the field."
+  )
+  page
+}
+
+fn Game.answer(edit self, line: Str, edit page: Page) {
+  style = typing.parse_style(line) else {
+    page.paragraph("The hare waits. Type 1, 2 or 3, or help.")
+    return
+  }
+
+  earlier = copy @race.exchanges
+  page.answered(@race.answer(style), earlier)
+}
+
+fn Game.send(edit self, line: Str, edit page: Page) {
+  lap = @race.lap
+  facts = typing.parse_facts(line, @race.inventions(lap)) else {
+    page.paragraph(
+      "Nothing was sent. Type numbers from the list, each just once, or none, or help."
+    )
+    return
+  }
+
+  reply = @race.send(facts) catch TooManyFacts(_) {
+    page.paragraph("That won't fit, so nothing was sent. Choose no more than {@race.burrow.limit}.")
+    return
+  }
+
+  page.twins_lap(facts, reply, @race.exchanges_on(lap + 1))
+  if @race.turn() is not :over(_) { page.arrival(@race) }
+}
+
+fn Game.prompt(self, edit page: Page) {
+  match @race.turn() {
+    :question(question) => page.question(@race, question)
+    :burrow => page.burrow(@race)
+    :over(ending) => page.ending(ending, @race.hare.doubts.size)
+  }
+}

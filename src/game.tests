@@ -1,0 +1,64 @@
+import ./dialogue
+
+// The page as one line, so that a test needn't know where it wraps.
+fn flowing(page: Page) -> Text { page.lines.join(" ").words().list().join(" ") }
+
+fn game_after(seed: Int, lines: [Str]) -> Game {
+  var game = Game.new(seed, 2)
+  for line in lines { _ = game.respond(line) }
+  game
+}
+
+test "the limit that's stated is the one that's kept" {
+  limit: Limit = each(1, 2)
+  var game = Game.new(7, limit)
+  expect flowing(game.opening()).contains("send her up to {limit} fact")
+  _ = game.respond("1")
+  _ = game.respond("2")
+  expect flowing(game.respond("3")).contains("It carries {limit} fact")
+  expect flowing(game.respond("123"[..limit + 1])).contains("That won't fit")
+  expect game.race.burrow.messages.is_empty()
+  _ = game.respond("123"[..limit])
+  expect game.race.burrow.messages[0].facts == game.race.inventions(1)[..limit]
+}
+
+test "a mistyped line costs nothing, and the prompt comes again" (seed: Int) {
+  var game = game_after(seed, ["1", "2", "3"][..each(0, 3)])
+  before = copy game.race
+  page = game.respond(each("", "4", "1 1", "1 2 3", "grnd", "help", "\u{fffd}"))
+  expect game.race == before and not game.is_over
+  expect flowing(page).ends_with(if before.turn() is :burrow { "or none)" } else { "(1, 2 or 3)" })
+}
+
+test "spaces and capitals don't matter" {
+  expect game_after(7, ["  Cosy "]).race == game_after(7, ["2"]).race
+  expect game_after(7, ["QUIT"]).is_over
+}
+
+table Typed | line: Str {
+  one       | "1"
+  two       | "2"
+  three     | "3"
+  two_facts | "1 3"
+  no_facts  | "none"
+  help      | "help"
+}
+
+test "every doubt is shown as it arises, and every line fits the screen" (
+  seed: Int,
+  typed: List<Typed>,
+) {
+  var game = Game.new(seed, 2)
+  expect game.opening().lines.all(line => line.size <= 79)
+  for line in typed.map(choice => choice.line) + List.filled(40, "2") {
+    if game.is_over { break }
+    known = game.race.hare.doubts.size
+    page = game.respond(line)
+    expect page.lines.all(printed => printed.size <= 79)
+    raised = game.race.hare.doubts[known..]
+    expect page.lines.count(printed => printed == "That's a doubt.") == raised.size
+    for doubt in raised { expect flowing(page).contains(dialogue.accusation(doubt)) }
+  }
+
+  expect game.is_over
+}

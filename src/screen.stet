@@ -1,0 +1,185 @@
+// What the player is shown during the race.
+import unicode/wrapping
+import ./dialogue
+import ./hare { doubts_to_be_sure }
+import ./itinerary { Question }
+import ./race { Ending, Exchange, Race }
+import ./talk { Answer, Style }
+import ./twin { Habit, Mood }
+
+pub const width = 79
+
+// Whole lines, none wider than `width`.
+pub type Page { pub readonly lines: List<Text> = [] }
+
+pub fn Page.new() -> Page { Page {} }
+
+// Wraps text to `columns`, with the label before the first line and an indent before the others.
+pub fn hanging(label: Str, text: Str, columns: Int) -> List<Text> {
+  var lines = List<Text>()
+  for row in wrapping.at_spaces(text, F64(columns - label.size), word => F64(word.size)) {
+    lines.push(if lines.is_empty() { label + row } else { " ".repeat(label.size) + row })
+  }
+
+  lines
+}
+
+pub fn Page.labeled(edit self, label: Str, text: Str) { @lines.append(hanging(label, text, width)) }
+
+pub fn Page.add(edit self, text: Str) { @labeled("", text) }
+
+// Adds text after a blank line.
+pub fn Page.paragraph(edit self, text: Str) {
+  @lines.push("")
+  @add(text)
+}
+
+fn Page.hare_says(edit self, text: Str) { @labeled("HARE: ", text) }
+
+fn Page.menu_item(edit self, number: Int, answer: Answer) {
+  @labeled("  {number} {answer.style.name.pad_end(6)}  ", answer.line())
+}
+
+fn facts(count: Int) -> Text { count.with_noun("fact", "facts") }
+
+table explanation(habit: Habit) -> Str {
+  :obliging => "She won't be outdone, she mothers the tired, and she takes a sharp word to heart."
+  :contrary => "She spoils his fun, she rubs it in, and she kills a temper with kindness."
+  :peculiar => "She takes smugness for friendship, finds panting sad, and pulls rank on a temper."
+}
+
+fn habit_in_brief(habit: Habit) -> Text {
+  Mood.all.map(mood => "{habit.style_for(mood).name} if he's {mood.name}").join(", ")
+}
+
+pub fn Page.rules(edit self, race: Race) {
+  @paragraph(
+    "The hare laughed at your legs, so you have bet him a gold coin on a race of "
+      + "{race.laps.size} laps. You won't be running. You stand at the top of the field, your twin "
+      + "Bramble stands at the bottom, and he thinks that you're one very fast hedgehog. The flaw "
+      + "in the plan is that he likes to chat."
+  )
+  @lines.push("")
+  @labeled(
+    "THE HARE    ",
+    "He asks new questions at each end, and repeats them at the other. He doubts you if a question "
+      + "gets two different answers, or if two answers can't both be true, so mind what you let "
+      + "slip. At {doubts_to_be_sure} doubts, the game is up.",
+  )
+  @labeled(
+    "HIS MOODS   ",
+    "He's always smug, weary or cross. He checks your answers with Bramble in the mood he left you "
+      + "in. Then his mood changes before each new question that he asks her.",
+  )
+  @labeled(
+    "BRAMBLE     ",
+    "She gives any answer that she has heard or been sent. Otherwise she invents one, in a style "
+      + "that depends on his mood. Today it's {habit_in_brief(race.twin.habit)}. "
+      + "{explanation(race.twin.habit)} If that would contradict something she knows, she tries "
+      + "the next style on the menu, going round to the top.",
+  )
+  @labeled(
+    "THE BURROW  ",
+    "Each time he leaves you, you may send her up to {facts(race.burrow.limit)}. You needn't send "
+      + "what she'd say anyway. She uses any room that you leave to send her own inventions back, "
+      + "latest first. The rest you must work out from his remarks.",
+  )
+  @paragraph("At any time you can type help or quit.")
+}
+
+// How he reaches the player, for each of the player's laps in turn.
+const arrivals: List<Text> = [
+  "The hare tears up the field like a thrown hat. \"Already here,\" you say.",
+  "The hare skids in, looks behind him, and looks at you. \"Already here,\" you say.",
+  "The hare arrives with one ear inside out. \"Already here,\" you say, and pat a yawn.",
+  "The hare arrives at a walk, making running movements with his arms. \"Already here.\"",
+  "The hare arrives mostly by chin. \"Don't,\" he says. \"Already here,\" you say.",
+]
+
+pub fn Page.arrival(edit self, race: Race) {
+  doubts = "Doubts: {race.hare.doubts.size} of {doubts_to_be_sure}"
+  @paragraph("=== LAP {race.lap} OF {race.laps.size} === {doubts} ===")
+  @add("Bramble's habit is {habit_in_brief(race.twin.habit)}.")
+  @paragraph(arrivals[race.lap / 2])
+}
+
+pub fn Page.question(edit self, race: Race, question: Question) {
+  @lines.push("")
+  if dialogue.remark(race, question) is some(remark) {
+    @hare_says(remark)
+  } else if question.is_check {
+    @add("He gives nothing away about this one.")
+  }
+
+  @hare_says(dialogue.asking(question))
+  for style in Style.all {
+    @menu_item(Int(style) + 1, Answer { topic: question.topic, style })
+  }
+
+  task = if question.is_check { "What did Bramble say?" } else { "Invent something." }
+  @add("{task} (1, 2 or 3)")
+}
+
+pub fn Page.answered(edit self, exchange: Exchange, earlier: [Exchange]) {
+  @lines.push("")
+  @labeled("YOU:  ", exchange.said.answer.line())
+  @hare_says(dialogue.reaction(exchange, earlier))
+  if exchange.doubt is not none { @add("That's a doubt.") }
+  if exchange.question.is_dull { @add("He yawns. He won't be asking that one again.") }
+}
+
+table departure(mood: Mood) -> Str {
+  :smug  => "He admires his own calves and bounds off towards Bramble. He is SMUG."
+  :weary => "He sighs, picks up his feet one at a time, and sets off towards Bramble. He is WEARY."
+  :cross => "He kicks a turnip and storms off towards Bramble. He is CROSS."
+}
+
+pub fn Page.burrow(edit self, race: Race) {
+  @paragraph(departure(race.parting_mood(race.lap)))
+  @paragraph("You put your nose in the burrow. It carries {facts(race.burrow.limit)}.")
+  for at, fact in race.inventions(race.lap) { @menu_item(at + 1, fact) }
+  @add("Send which? (numbers with spaces between, or none)")
+}
+
+// What the player learns of the twin's lap: her reply, and the doubts that he comes back with.
+pub fn Page.twins_lap(edit self, sent: [Answer], reply: [Answer], exchanges: [Exchange]) {
+  subjects = sent.map(fact => fact.topic.subject).join(" and ")
+  @paragraph(if sent.is_empty() { "You send nothing." } else { "You send word of {subjects}." })
+  @add("Far away, a small voice says \"Already here,\" and there's some murmuring.")
+  for fact in reply {
+    @labeled("BURROW: ", "He asked \"{fact.topic.question}\" I said \"{fact.line()}\"")
+  }
+
+  for doubt in exchanges.filter_map(exchange => exchange.doubt) {
+    @paragraph("The hare's voice carries up the field.")
+    @hare_says(dialogue.accusation(doubt))
+    @add("That's a doubt.")
+  }
+}
+
+pub fn Page.ending(edit self, ending: Ending, doubts: Int) {
+  match ending {
+    :found_out => {
+      @paragraph("=== FOUND OUT ===")
+      @paragraph(
+        "The hare climbs on a gatepost and looks at one end of the field, and then at the other. "
+          + "Bramble waves. \"There are TWO of you,\" he says, and then, with real horror, \"and I "
+          + "made conversation with BOTH.\" You lose the coin."
+      )
+    }
+    :hare_drops => {
+      @paragraph("=== YOU WIN ===")
+      @paragraph("The hare lies down in a furrow and hands up the gold coin. {last_words(doubts)}")
+    }
+  }
+}
+
+fn last_words(doubts: Int) -> Text {
+  match doubts {
+    0 => "\"I have never felt that I knew anyone so well,\" he whispers. He hasn't one doubt, and "
+      + "asks you to be godfather to his leverets. You take it in turns."
+    1 => "\"There was just one odd thing,\" he says, but he's asleep before he can think what."
+    else => "\"Something is wrong with you,\" he says, \"and when I can feel my legs I shall find "
+      + "out what.\" You both move house that night."
+  }
+}

@@ -1,0 +1,19 @@
+#!/bin/sh
+# Plays the built game, $PROGRAM, through a pipe.
+set -eu
+
+expect_text() {
+  grep -qF -- "$1" out || { echo "expected '$1', but got:"; cat out; exit 1; }
+}
+
+# A player who never looks at the questions is found out.
+yes 2 | head -n 40 | "$PROGRAM" --seed 7 > out
+expect_text '=== FOUND OUT ==='
+
+# Neither a huge line nor bytes that aren't text cost a turn.
+{ head -c 20000000 /dev/zero | tr '\0' '1'; printf '\n\377\376\n3\n'; } | "$PROGRAM" --seed 7 > out
+expect_text 'YOU:  A lawnmower.'
+test "$(grep -c 'The hare waits' out)" = 2
+
+"$PROGRAM" < /dev/null > out
+expect_text 'To run this race again: --seed '
