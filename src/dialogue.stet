@@ -41,13 +41,13 @@ pub fn remark(race: Race, question: Question) -> Text? {
   }
 }
 
-// `earlier` is the part of the record that comes before the exchange, so that he doesn't run out of
-// ways to agree too soon.
-pub fn reaction(exchange: Exchange, earlier: [Exchange]) -> Text {
+pub fn reaction(race: Race, exchange: Exchange) -> Text {
   if exchange.doubt is some(doubt) { return accusation(doubt) }
   if not exchange.question.is_check { return repertoire.entry(exchange.said.answer).retort }
-  agreed = earlier.count(past => past.question.is_check and past.doubt is none)
-  agreements[agreed % agreements.size]
+
+  // He takes his ways of agreeing in turn, so that he doesn't repeat himself too soon.
+  agreed = race.exchanges.filter(past => past.question.is_check and past.doubt is none)
+  agreements[(agreed.find(exchange) else panic("it's one of the race's")) % agreements.size]
 }
 
 // Quotes both answers in full, and says why they conflict.

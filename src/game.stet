@@ -2,6 +2,7 @@
 import ./burrow { Limit, TooManyFacts }
 import ./race { Race }
 import ./screen { Page }
+import ./side_by_side
 import ./typing
 
 pub type Game { pub readonly race: Race, pub readonly is_over: Bool = false }
@@ -19,23 +20,29 @@ pub fn Game.opening(self) -> Page {
 
 pub fn Game.respond(edit self, typed: Str) -> Page {
   var page = Page.new()
+  if @race.turn() is :over(_) { return @finish() }
+
   match typed.trim().lower_ascii() {
-    "quit" | "q" => return @quit()
+    "quit" | "q" => return @finish()
     "help" | "?" => page.rules(@race)
     line => if @race.turn() is :burrow { @send(line, edit page) } else { @answer(line, edit page) }
   }
 
   @prompt(edit page)
-  @is_over = @race.turn() is :over(_)
   page
 }
 
-pub fn Game.quit(edit self) -> Page {
+// Ends the game with both conversations, as far as they got.
+pub fn Game.finish(edit self) -> Page {
   @is_over = true
   var page = Page.new()
-  page.paragraph(
-    "You curl into a ball. So, a moment later, does a dot at the far end of the field."
-  )
+  if @race.turn() is not :over(_) {
+    page.paragraph(
+      "You curl into a ball. So, a moment later, does a dot at the far end of the field."
+    )
+  }
+
+  if not @race.exchanges.is_empty() { side_by_side.show(@race, edit page) }
   page
 }
 
@@ -45,8 +52,8 @@ fn Game.answer(edit self, line: Str, edit page: Page) {
     return
   }
 
-  earlier = copy @race.exchanges
-  page.answered(@race.answer(style), earlier)
+  exchange = @race.answer(style)
+  page.answered(@race, exchange)
 }
 
 fn Game.send(edit self, line: Str, edit page: Page) {
@@ -71,6 +78,9 @@ fn Game.prompt(self, edit page: Page) {
   match @race.turn() {
     :question(question) => page.question(@race, question)
     :burrow => page.burrow(@race)
-    :over(ending) => page.ending(ending, @race.hare.doubts.size)
+    :over(ending) => {
+      page.ending(ending, @race.hare.doubts.size)
+      page.paragraph("Press Enter to see both conversations side by side.")
+    }
   }
 }

@@ -51,7 +51,7 @@ test "every doubt is shown as it arises, and every line fits the screen" (
   var game = Game.new(seed, 2)
   expect game.opening().lines.all(line => line.size <= 79)
   for line in typed.map(choice => choice.line) + List.filled(40, "2") {
-    if game.is_over { break }
+    if game.race.turn() is :over(_) { break }
     known = game.race.hare.doubts.size
     page = game.respond(line)
     expect page.lines.all(printed => printed.size <= 79)
@@ -60,5 +60,6 @@ test "every doubt is shown as it arises, and every line fits the screen" (
     for doubt in raised { expect flowing(page).contains(dialogue.accusation(doubt)) }
   }
 
-  expect game.is_over
+  expect not game.is_over
+  expect game.respond("").lines.has("=== WHAT YOU BOTH SAID ===") and game.is_over
 }

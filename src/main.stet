@@ -21,7 +21,7 @@ fn play(seed: Int, limit: Limit) {
   print(game.opening())
   while not game.is_over {
     print(
-      if input.read_line() is some(line) { game.respond(line.utf8_lossy()) } else { game.quit() }
+      if input.read_line() is some(line) { game.respond(line.utf8_lossy()) } else { game.finish() }
     )
   }
 

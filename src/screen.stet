@@ -28,6 +28,8 @@ pub fn Page.labeled(edit self, label: Str, text: Str) { @lines.append(hanging(la
 
 pub fn Page.add(edit self, text: Str) { @labeled("", text) }
 
+pub fn Page.add_verbatim(edit self, line: Str) { @lines.push(line) }
+
 // Adds text after a blank line.
 pub fn Page.paragraph(edit self, text: Str) {
   @lines.push("")
@@ -120,10 +122,10 @@ pub fn Page.question(edit self, race: Race, question: Question) {
   @add("{task} (1, 2 or 3)")
 }
 
-pub fn Page.answered(edit self, exchange: Exchange, earlier: [Exchange]) {
+pub fn Page.answered(edit self, race: Race, exchange: Exchange) {
   @lines.push("")
   @labeled("YOU:  ", exchange.said.answer.line())
-  @hare_says(dialogue.reaction(exchange, earlier))
+  @hare_says(dialogue.reaction(race, exchange))
   if exchange.doubt is not none { @add("That's a doubt.") }
   if exchange.question.is_dull { @add("He yawns. He won't be asking that one again.") }
 }

@@ -9,6 +9,7 @@ expect_text() {
 # A player who never looks at the questions is found out.
 yes 2 | head -n 40 | "$PROGRAM" --seed 7 > out
 expect_text '=== FOUND OUT ==='
+expect_text '| BRAMBLE, AT THE BOTTOM'
 
 # Neither a huge line nor bytes that aren't text cost a turn.
 { head -c 20000000 /dev/zero | tr '\0' '1'; printf '\n\377\376\n3\n'; } | "$PROGRAM" --seed 7 > out
