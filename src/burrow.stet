@@ -44,3 +44,8 @@ pub fn Burrow.reply(edit self, offered: [Answer]) -> List<Answer> {
   @room_for_reply = 0
   facts
 }
+
+// Every fact that has gone one way.
+pub fn Burrow.carried(self, direction: Direction) -> List<Answer> {
+  @messages.filter(message => message.direction == direction).flat_map(message => message.facts)
+}

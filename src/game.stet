@@ -24,6 +24,7 @@ pub fn Game.respond(edit self, typed: Str) -> Page {
 
   match typed.trim().lower_ascii() {
     "quit" | "q" => return @finish()
+    "story" => page.story(@race)
     "help" | "?" => page.rules(@race)
     line => if @race.turn() is :burrow { @send(line, edit page) } else { @answer(line, edit page) }
   }

@@ -25,7 +25,7 @@ test "the limit that's stated is the one that's kept" {
 test "a mistyped line costs nothing, and the prompt comes again" (seed: Int) {
   var game = game_after(seed, ["1", "2", "3"][..each(0, 3)])
   before = copy game.race
-  page = game.respond(each("", "4", "1 1", "1 2 3", "grnd", "help", "\u{fffd}"))
+  page = game.respond(each("", "4", "1 1", "1 2 3", "grnd", "help", "story", "\u{fffd}"))
   expect game.race == before and not game.is_over
   expect flowing(page).ends_with(if before.turn() is :burrow { "or none)" } else { "(1, 2 or 3)" })
 }
@@ -35,6 +35,14 @@ test "spaces and capitals don't matter" {
   expect game_after(7, ["QUIT"]).is_over
 }
 
+test "the story has what was said, sent and received, and keeps the twin's other answer back" {
+  var game = game_after(7, ["3", "3", "3", "1"])
+  story = flowing(game.respond("story"))
+  expect story.contains("sent About your coach: A lawnmower. not sent About your spines: Eleven.")
+  expect story.contains("from her About your book: The big cookery one.")
+  expect not story.contains("About last night")
+}
+
 table Typed | line: Str {
   one       | "1"
   two       | "2"
@@ -42,6 +50,7 @@ table Typed | line: Str {
   two_facts | "1 3"
   no_facts  | "none"
   help      | "help"
+  story     | "story"
 }
 
 test "every doubt is shown as it arises, and every line fits the screen" (

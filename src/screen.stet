@@ -86,7 +86,7 @@ pub fn Page.rules(edit self, race: Race) {
       + "what she'd say anyway. She uses any room that you leave to send her own inventions back, "
       + "latest first. The rest you must work out from his remarks.",
   )
-  @paragraph("At any time you can type help or quit.")
+  @paragraph("At any time you can type story, to see your story so far, or help or quit.")
 }
 
 // How he reaches the player, for each of the player's laps in turn.
@@ -157,6 +157,32 @@ pub fn Page.twins_lap(edit self, sent: [Answer], reply: [Answer], exchanges: [Ex
     @hare_says(dialogue.accusation(doubt))
     @add("That's a doubt.")
   }
+}
+
+// Reminds the player of their own answers and of what went through the burrow, and of nothing else.
+pub fn Page.story(edit self, race: Race) {
+  @paragraph("Your story so far:")
+  for exchange in race.exchanges.filter(exchange => exchange.said.end == :top) {
+    fact = exchange.said.answer
+    was_sent = race.burrow.carried(:to_twin).has(fact)
+    label = if exchange.question.is_check {
+      "checked"
+    } else if was_sent {
+      "sent"
+    } else {
+      "not sent"
+    }
+
+    @story_item(label, fact)
+  }
+
+  for fact in race.burrow.carried(:from_twin) {
+    if race.exchange_about(fact.topic, :top) is none { @story_item("from her", fact) }
+  }
+}
+
+fn Page.story_item(edit self, label: Str, fact: Answer) {
+  @labeled("  {label.pad_end(10)}", "About {fact.topic.subject}: {fact.line()}")
 }
 
 pub fn Page.ending(edit self, ending: Ending, doubts: Int) {
