@@ -59,6 +59,20 @@ pub proof fn conflict_is_mutual(a: Answer, b: Answer) {
   claim not conflict(a, a)
 }
 
+// Nobody is doubted for saying different things about different subjects, or for agreeing.
+pub proof fn unrelated_answers_never_conflict(a: Answer, b: Answer) {
+  require a.topic != b.topic
+
+  claim if a.stance() is none or a.stance() == b.stance() { not conflict(a, b) }
+  claim if conflict(a, b) {
+    Matter.all.any(
+      matter => [a, b].all(
+        answer => answer.stance() == :yes(matter) or answer.stance() == :no(matter)
+      )
+    )
+  }
+}
+
 // Nobody can be cornered on a new topic, since each has an answer that lets nothing slip.
 claim every topic: Topic {
   Style.all.any(style => Answer { topic, style }.stance() is none)
