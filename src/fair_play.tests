@@ -91,6 +91,9 @@ fn play_attentively(seed: Int) -> Int {
   var game = Game.new(seed, 2), player = Attentive {}
   var page = game.opening()
   while game.race.turn() is not :over(_) { page = game.respond(player.type_line(page.lines)) }
+  expect page.lines.has(
+    if game.race.hare.doubts.size < 3 { "=== YOU WIN ===" } else { "=== FOUND OUT ===" }
+  )
   game.race.hare.doubts.size
 }
 
