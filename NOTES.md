@@ -16,3 +16,15 @@
 4. My twin keeps to the habits that I was told, and the hare's remarks about her are true.
 5. At the end I see both conversations side by side, with nothing that was answered left out.
 6. A line that I mistype costs me nothing.
+
+## Other rules that a player would notice
+- A lap is one length of the field. Odd laps end with the player, and even laps with the twin.
+- An answer raises at most one doubt, and he quotes the latest answer that it conflicts with.
+- When he objects at the twin's end, she learns the answer that he quotes, and the player hears him.
+- On laps 1 and 3 he yawns at one answer, and never checks it. What it lets slip still counts.
+- On lap 5 he makes no remark about one of the twin's inventions, so it's a guess unless the burrow
+  had room for her to send it.
+- Only the three inventions of the current lap can be sent. Unused room isn't saved for later.
+- At the burrow, a blank line or a repeated number is refused, and isn't taken as a choice.
+- The twin has one of three habits, which the seed chooses.
+- The end of the input is the same as `quit`. Winning, losing and quitting all exit with 0.
