@@ -42,7 +42,7 @@ Answer with a number or a style, as in `2` or `cosy`. At the burrow, type the fa
 - That the limit which is printed is the one that's kept.
 - That the race asks Bramble with the right question and mood, and that the hare's remarks are true.
 - That the two columns at the end have every question, remark, answer and reaction, in order.
-- That a mistyped line costs nothing.
+- That typed lines are read as they were meant, and that a mistyped one costs nothing.
 - That the game is fair. Over 200 races, a simulated player who sees only the printed page and follows
   its advice wins at least 195, and one who guesses wins at most 5.
 
