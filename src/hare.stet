@@ -36,6 +36,14 @@ pub fn Hare.listen(edit self, said: Remembered) -> Doubt? {
     == ((old @heard).all(past => past.answer != said.answer)
       and (old @heard).any(past => conflict(past.answer, said.answer)))
 
+  // He quotes the latest answer that conflicts, so none that he heard after that one does.
+  claim if result is some(doubt) {
+    any at, quoted in old @heard {
+      quoted == doubt.earlier
+        and (old @heard)[at + 1..].all(past => not conflict(past.answer, said.answer))
+    }
+  }
+
   raised = @doubt_over(said)
   @heard.push(said)
   if raised is some(doubt) { @doubts.push(doubt) }

@@ -22,6 +22,17 @@ test "he catches a hedgehog that contradicts itself at one end" {
   expect hare.listen(said(1, :fear, :cosy)) is not none
 }
 
+test "he quotes the latest answer that conflicts, and has just one doubt" {
+  // The hedgehog swims on its holiday and on its best day, and its fear is that it can't.
+  var hare = Hare.new()
+  for past in [said(1, :holiday, :cosy), said(2, :best_day, :grand), said(2, :age, :cosy)] {
+    expect hare.listen(past) is none
+  }
+
+  expect hare.listen(said(3, :fear, :cosy))?.earlier == said(2, :best_day, :grand)
+  expect hare.doubts.size == 1
+}
+
 test "one slip is counted once, however often it's repeated" {
   var hare = Hare.new()
   for (lap, topic) in [(1, Topic.holiday), (1, Topic.fear), (2, Topic.holiday), (2, Topic.fear)] {

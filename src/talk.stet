@@ -47,11 +47,20 @@ pub fn Answer.stance(self) -> Stance? { repertoire.entry(self).stance }
 
 // Whether the two answers can't both be true of one hedgehog.
 pub fn conflict(a: Answer, b: Answer) -> Bool {
+  // They're two answers to one question, or they take opposite sides on one matter.
+  claim result
+    == ((a.topic == b.topic and a.style != b.style)
+      or Matter.all.any(matter => denies(a, b, matter) or denies(b, a, matter)))
+
   if a.topic == b.topic { return a.style != b.style }
   match (a.stance(), b.stance()) {
     (some(:yes(one)), some(:no(other))) | (some(:no(one)), some(:yes(other))) => one == other
     else => false
   }
+}
+
+spec fn denies(denial: Answer, assertion: Answer, matter: Matter) -> Bool {
+  denial.stance() == :no(matter) and assertion.stance() == :yes(matter)
 }
 
 pub proof fn conflict_is_mutual(a: Answer, b: Answer) {
