@@ -1,4 +1,4 @@
-import ./talk { Style, Topic, conflict }
+import ./talk { Stance, Style, Topic, conflict }
 
 fn doubt_over(earlier: Answer, later: Answer) -> Doubt {
   Doubt {
@@ -19,12 +19,36 @@ test "he says why answers on two topics conflict" {
       + "So you can swim, and you can't swim?"
 }
 
-test "he quotes both answers in full, for every pair that conflicts" {
+// The side that an answer takes, in his words. This doesn't read Matter's columns, so that a slip
+// in them shows.
+table in_words(stance: Stance) -> Str {
+  :yes(:swimming) => "you can swim"
+  :no(:swimming)  => "you can't swim"
+  :yes(:reading)  => "you can read"
+  :no(:reading)   => "you can't read"
+  :yes(:marriage) => "you have a wife"
+  :no(:marriage)  => "you have never married"
+  :yes(:family)   => "you have siblings"
+  :no(:family)    => "you're an only child"
+  :yes(:travel)   => "you've been abroad"
+  :no(:travel)    => "you've never been abroad"
+}
+
+fn side_taken(answer: Answer) -> Str { in_words(answer.stance() else panic("it takes no side")) }
+
+test "he quotes both answers in full and gives the true reason, for every pair that conflicts" {
   answers = Topic.all.flat_map(topic => Style.all.map(style => Answer { topic, style }))
   for earlier in answers {
     for later in answers.filter(other => conflict(earlier, other)) {
-      words = accusation(doubt_over(earlier, later))
-      expect words.contains("\"{earlier.line()}\"") and words.contains("\"{later.line()}\"")
+      why: Text = if earlier.topic == later.topic {
+        "Well, which is it?"
+      } else {
+        "So {side_taken(earlier)}, and {side_taken(later)}?"
+      }
+
+      expect accusation(doubt_over(earlier, later))
+        == "Hold on. On lap 1, about {earlier.topic.subject}, you said \"{earlier.line()}\" "
+          + "On lap 4, about {later.topic.subject}, you said \"{later.line()}\" {why}"
     }
   }
 }
