@@ -39,6 +39,33 @@ pub fn Twin.learn(edit self, fact: Answer) {
   @knows.push(fact)
 }
 
+// Whether a twin who knew just these facts would give this reply, and for this reason. With no
+// answer to repeat, she goes round the menu from her habit, and stops at the first that's safe.
+pub spec fn follows_from(
+  reply: Reply,
+  known: [Answer],
+  habit: Habit,
+  topic: Topic,
+  mood: Mood,
+) -> Bool {
+  if reply.answer.topic != topic { return false }
+  if known.any(fact => fact.topic == topic) {
+    return reply.reason == :knew and known.has(reply.answer)
+  }
+
+  usual = habit.style_for(mood)
+  steps = steps_round_menu(usual, reply.answer.style)
+  reply.reason == (if steps == 0 { :habit } else { :dodged })
+    and known.all(fact => not conflict(fact, reply.answer))
+    and every style: Style {
+      if steps_round_menu(usual, style) < steps {
+        known.any(fact => conflict(fact, Answer { topic, style }))
+      }
+    }
+}
+
+spec fn steps_round_menu(from: Style, to: Style) -> Int { (Int(to) - Int(from) + 3) % 3 }
+
 pub fn Twin.reply(self, topic: Topic, mood: Mood) -> Reply {
   claim result.answer.topic == topic
 
@@ -53,6 +80,8 @@ pub fn Twin.reply(self, topic: Topic, mood: Mood) -> Reply {
 
   // She never makes up something that conflicts with what she knows.
   claim @knows.has(result.answer) or @knows.all(fact => not conflict(fact, result.answer))
+
+  claim follows_from(result, @knows, @habit, topic, mood)
 
   if @knows.first_where(fact => fact.topic == topic) is some(known) {
     return Reply { answer: known, reason: :knew }
