@@ -33,6 +33,25 @@ pub type Race {
   // The hare remembers just what was said, so whatever he quotes is in the record.
   claim @hare.heard == @exchanges.map(exchange => exchange.said)
 
+  // The record has each of his doubts and no others, each beside the answer that raised it.
+  claim @hare.doubts == @exchanges.filter_map(exchange => exchange.doubt)
+  claim every exchange in @exchanges {
+    if exchange.doubt is some(doubt) { doubt.later == exchange.said }
+  }
+
+  // Each answer is to a question that was dealt for its lap.
+  claim @lap >= 1
+  claim every exchange in @exchanges {
+    exchange.said.answer.topic == exchange.question.topic
+      and 1 <= exchange.said.lap <= @laps.size
+      and @laps[exchange.said.lap - 1].questions.has(exchange.question)
+  }
+
+  // The questions, her habit and the limit stay as they were when the race began.
+  claim every method {
+    @laps == old @laps and @twin.habit == old @twin.habit and @burrow.limit == old @burrow.limit
+  }
+
 // She hears her own answer, and the one that he quotes against it.
 spec fn is_heard_by_twin(exchange: Exchange, fact: Answer) -> Bool {
   exchange.said.end == :bottom
@@ -108,6 +127,8 @@ fn Race.run_a_lap(edit self) {
 }
 
 fn Race.let_twin_answer(edit self, question: Question) {
+  proved require @lap <= @laps.size and @laps[@lap - 1].questions.has(question)
+
   reply = @twin.reply(question.topic, question.mood)
   said = Remembered { lap: @lap, end: :bottom, answer: reply.answer }
   doubt = @hare.listen(said)
