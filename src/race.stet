@@ -4,7 +4,7 @@ import ./burrow { Burrow, Limit, Message }
 import ./hare { Doubt, End, Hare, Remembered }
 import ./itinerary { Lap, Question }
 import ./talk { Answer, Style, Topic }
-import ./twin { Habit, Mood, Reason, Twin }
+import ./twin { Habit, Mood, Reason, Reply, Twin, follows_from }
 
 // A question and its answer. Only the twin's answers have a reason.
 pub data Exchange { question: Question, said: Remembered, reason: Reason?, doubt: Doubt? }
@@ -24,10 +24,27 @@ pub type Race {
   pub readonly burrow: Burrow,
   pub readonly exchanges: List<Exchange> = [],
 }
-  // The twin knows only what she has heard herself or been sent.
-  claim every fact in @twin.knows {
-    @exchanges.any(exchange => is_heard_by_twin(exchange, fact))
-      or @burrow.messages.any(message => is_sent_to_twin(message, fact))
+  // The twin knows only what she has heard herself or been sent, and she forgets none of it.
+  claim every fact: Answer {
+    @twin.knows.has(fact) == reached_twin(@exchanges, @burrow.messages).has(fact)
+  }
+
+  // One message goes through the burrow between each lap and the next.
+  claim @lap == @burrow.messages.size + 1
+  claim every exchange in @exchanges { 1 <= exchange.said.lap <= @lap }
+
+  // Each of her answers follows from her habit and from what had reached her by then.
+  claim every at, exchange in @exchanges {
+    if exchange.said.end == :bottom {
+      exchange.reason is some(reason)
+        and follows_from(
+          Reply { answer: exchange.said.answer, reason },
+          reached_twin(@exchanges[..at], @burrow.messages[..exchange.said.lap - 1]),
+          @twin.habit,
+          exchange.question.topic,
+          exchange.question.mood,
+        )
+    }
   }
 
   // The hare remembers just what was said, so whatever he quotes is in the record.
@@ -40,10 +57,9 @@ pub type Race {
   }
 
   // Each answer is to a question that was dealt for its lap.
-  claim @lap >= 1
   claim every exchange in @exchanges {
     exchange.said.answer.topic == exchange.question.topic
-      and 1 <= exchange.said.lap <= @laps.size
+      and exchange.said.lap <= @laps.size
       and @laps[exchange.said.lap - 1].questions.has(exchange.question)
   }
 
@@ -52,15 +68,23 @@ pub type Race {
     @laps == old @laps and @twin.habit == old @twin.habit and @burrow.limit == old @burrow.limit
   }
 
-// She hears her own answer, and the one that he quotes against it.
-spec fn is_heard_by_twin(exchange: Exchange, fact: Answer) -> Bool {
-  exchange.said.end == :bottom
-    and (exchange.said.answer == fact
-      or (exchange.doubt is some(doubt) and doubt.earlier.answer == fact))
+spec fn reached_twin(exchanges: [Exchange], messages: [Message]) -> [Answer] {
+  exchanges.flat_map(exchange => heard_by_twin(exchange))
+    + messages.flat_map(message => sent_to_twin(message))
 }
 
-spec fn is_sent_to_twin(message: Message, fact: Answer) -> Bool {
-  message.direction == :to_twin and message.facts.has(fact)
+// She hears her own answer, and the one that he quotes against it.
+spec fn heard_by_twin(exchange: Exchange) -> [Answer] {
+  if exchange.said.end != :bottom { return [] }
+  if exchange.doubt is some(doubt) {
+    [exchange.said.answer, doubt.earlier.answer]
+  } else {
+    [exchange.said.answer]
+  }
+}
+
+spec fn sent_to_twin(message: Message) -> [Answer] {
+  if message.direction == :to_twin { message.facts } else { [] }
 }
 
 pub fn Race.new(seed: Int, limit: Limit) -> Race {
@@ -106,30 +130,32 @@ pub fn Race.send(edit self, facts: [Answer]) -> List<Answer> {
   claim if succeeds { facts.size + result.size <= @burrow.limit }
   claim @burrow.limit == old @burrow.limit
 
-  @deliver(facts)
-  @run_a_lap()
+  @run_to_twin(facts)
   while @turn() is :question(question) { @let_twin_answer(question) }
-  if @hare.is_sure() { return [] }
-
-  reply = @burrow.reply(@inventions(@lap).reversed())
-  @run_a_lap()
-  reply
+  if @hare.is_sure() { [] } else { @run_to_player() }
 }
 
-fn Race.deliver(edit self, facts: [Answer]) {
+fn Race.run_to_twin(edit self, facts: [Answer]) {
   @burrow.send(facts)
   for fact in facts { @twin.learn(fact) }
-}
-
-fn Race.run_a_lap(edit self) {
   @lap += 1
   @answered = 0
+}
+
+fn Race.run_to_player(edit self) -> List<Answer> {
+  reply = @burrow.reply(@inventions(@lap).reversed())
+  @lap += 1
+  @answered = 0
+  reply
 }
 
 fn Race.let_twin_answer(edit self, question: Question) {
   proved require @lap <= @laps.size and @laps[@lap - 1].questions.has(question)
 
   reply = @twin.reply(question.topic, question.mood)
+  spec known = reached_twin(@exchanges, @burrow.messages)
+  proof twin.same_facts_same_reply(reply, @twin, known, question.topic, question.mood)
+
   said = Remembered { lap: @lap, end: :bottom, answer: reply.answer }
   doubt = @hare.listen(said)
   @exchanges.push(Exchange { question, said, reason: reply.reason, doubt })

@@ -48,6 +48,8 @@ pub spec fn follows_from(
   topic: Topic,
   mood: Mood,
 ) -> Bool {
+  opaque
+
   if reply.answer.topic != topic { return false }
   if known.any(fact => fact.topic == topic) {
     return reply.reason == :knew and known.has(reply.answer)
@@ -62,6 +64,20 @@ pub spec fn follows_from(
         known.any(fact => conflict(fact, Answer { topic, style }))
       }
     }
+}
+
+// It doesn't matter in what order she learned the facts, or how often.
+pub proof fn same_facts_same_reply(
+  reply: Reply,
+  twin: Twin,
+  known: [Answer],
+  topic: Topic,
+  mood: Mood,
+) {
+  require every fact: Answer { twin.knows.has(fact) == known.has(fact) }
+  require follows_from(reply, twin.knows, twin.habit, topic, mood)
+
+  claim follows_from(reply, known, twin.habit, topic, mood)
 }
 
 spec fn steps_round_menu(from: Style, to: Style) -> Int { (Int(to) - Int(from) + 3) % 3 }
