@@ -63,6 +63,12 @@ pub type Race {
       and @laps[exchange.said.lap - 1].questions.has(exchange.question)
   }
 
+  // Nothing that was said or sent is ever changed or lost.
+  claim every method {
+    (old @exchanges).is_prefix_of(@exchanges)
+      and (old @burrow.messages).is_prefix_of(@burrow.messages)
+  }
+
   // The questions, her habit and the limit stay as they were when the race began.
   claim every method {
     @laps == old @laps and @twin.habit == old @twin.habit and @burrow.limit == old @burrow.limit
@@ -89,6 +95,7 @@ spec fn sent_to_twin(message: Message) -> [Answer] {
 
 pub fn Race.new(seed: Int, limit: Limit) -> Race {
   claim result.burrow.limit == limit
+  claim result.exchanges.is_empty() and result.burrow.messages.is_empty()
 
   var rng = random.new(seed)
   habit = Habit.all[rng.below(Habit.all.size)]
@@ -110,6 +117,7 @@ pub fn Race.turn(self) -> Turn {
 pub fn Race.answer(edit self, style: Style) -> Exchange {
   claim @exchanges == old @exchanges + [result]
   claim result.said.end == :top and result.said.answer.style == style
+  claim result.said.lap == @lap and result.reason is none
   claim identical(@twin, old @twin) and identical(@burrow, old @burrow)
 
   :question(question) = @turn() else panic("no question is waiting")
@@ -129,6 +137,31 @@ pub fn Race.send(edit self, facts: [Answer]) -> List<Answer> {
   claim if fails { identical(self, old self) }
   claim if succeeds { facts.size + result.size <= @burrow.limit }
   claim @burrow.limit == old @burrow.limit
+
+  // Just these facts go to her, and just the result comes back, unless the race ends at her end.
+  spec sent = old @burrow.messages + [Message { direction: :to_twin, facts }]
+  claim if succeeds {
+    if @hare.is_sure() {
+      @burrow.messages == sent and result.is_empty()
+    } else {
+      @burrow.messages == sent + [Message { direction: :from_twin, facts: result }]
+    }
+  }
+
+  // All that's said meanwhile is put down to her, on the next lap.
+  claim every exchange in @exchanges[(old @exchanges).size..] {
+    exchange.said.end == :bottom and exchange.said.lap == old @lap + 1
+  }
+
+  // She sends back only what she really invented on that lap.
+  claim if succeeds {
+    every fact in result {
+      @exchanges.any(
+        exchange => exchange.said == Remembered { lap: old @lap + 1, end: :bottom, answer: fact }
+          and not exchange.question.is_check
+      )
+    }
+  }
 
   @run_to_twin(facts)
   while @turn() is :question(question) { @let_twin_answer(question) }
