@@ -6,8 +6,13 @@ import ./side_by_side
 import ./typing
 
 pub type Game { pub readonly race: Race, pub readonly is_over: Bool = false }
+  claim every method { @race.burrow.limit == old @race.burrow.limit }
 
-pub fn Game.new(seed: Int, limit: Limit) -> Game { Game { race: Race.new(seed, limit) } }
+pub fn Game.new(seed: Int, limit: Limit) -> Game {
+  claim result.race.burrow.limit == limit
+
+  Game { race: Race.new(seed, limit) }
+}
 
 pub fn Game.opening(self) -> Page {
   var page = Page.new()

@@ -12,6 +12,13 @@ data Options {
 
 Options is cli.Cli { seed as "--seed N", limit as "--limit N" }
 
+// The game is played with the limit and the seed that were asked for.
+claim before Game.new(seed, limit) {
+  any cli.read<Options>(_, _, _, _, _) returned options {
+    limit == options.limit and (options.seed is none or options.seed == seed)
+  }
+}
+
 fn print(page: Page) {
   for line in page.lines { Console.print(line) }
 }

@@ -23,6 +23,31 @@ test "the end of the input ends the game, and a seed repeats it" with scenarios 
   })
 }
 
+test "the limit that's asked for is the one that's stated, kept and given at the end"
+    with scenarios {
+  (option, limit) = each(("--limit 1", 1), ("", 2), ("--limit 3", 3))
+  with_game(() => {
+    // The player tries to send three facts, then two and then one, until some fit.
+    tries = ["123\n", "12\n", "1\n"].first_items(4 - limit).join("")
+    printed = run_command("--seed 7 {option}".trim(), input: "3\n3\n3\n{tries}").stdout
+    expect printed.contains("send her up to {limit} fact")
+    expect printed.contains("It carries {limit} fact")
+    expect printed.count("so nothing was sent. Choose no more than {limit}.") == 3 - limit
+    subjects = ["your coach", "your spines", "your friend"].first_items(limit).join(" and ")
+    expect printed.contains("You send word of {subjects}.")
+    expect printed.ends_with("To run this race again: --seed 7 --limit {limit}\n")
+  })
+}
+
+test "the last line of a new race repeats that race" with scenarios {
+  with_game(() => {
+    input = "1\n2\n3\n1\n"
+    first = run_command("--limit 1", input: input)
+    options = first.stdout.cut_text("To run this race again: ").1 else panic("there's no last line")
+    expect run_command(options.trim(), input: input) == first
+  })
+}
+
 test "a bad option is refused" with scenarios {
   with_game(() => {
     expect run_command("--limit 0").exit_code == 2
