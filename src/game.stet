@@ -24,6 +24,19 @@ pub fn Game.opening(self) -> Page {
 }
 
 pub fn Game.respond(edit self, typed: Str) -> Page {
+  // Only this lap's inventions can be sent.
+  claim before Race.send(race, facts) { facts.all(fact => race.inventions(race.lap).has(fact)) }
+
+  // The page is given just what went through the burrow, so it has no more facts than the limit.
+  claim Page.twins_lap.calls.size <= 1
+  claim before Page.twins_lap(_, sent, reply, _) {
+    last Race.send(_, facts) returned carried and sent == facts and reply == carried
+  }
+
+  claim before Page.twins_lap(_, sent, reply, _) {
+    sent.size + reply.size <= old @race.burrow.limit
+  }
+
   var page = Page.new()
   if @race.turn() is :over(_) { return @finish() }
 
