@@ -37,6 +37,23 @@ pub fn Game.respond(edit self, typed: Str) -> Page {
     sent.size + reply.size <= old @race.burrow.limit
   }
 
+  // A line that's refused leaves the race as it was, and only quitting ends the game early.
+  spec words = typed.trim().lower_ascii()
+  spec was = old @race
+  claim if was.turn() is :question(_) and typing.parse_style(words) is none {
+    identical(@race, was)
+  }
+
+  claim if was.turn() is :burrow {
+    identical(@race, was)
+      or (typing.parse_facts(words, was.inventions(was.lap)) is some(facts)
+        and facts.size <= was.burrow.limit)
+  }
+
+  claim if was.turn() is not :over(_) and words != "quit" and words != "q" {
+    @is_over == old @is_over
+  }
+
   var page = Page.new()
   if @race.turn() is :over(_) { return @finish() }
 
