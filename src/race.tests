@@ -1,4 +1,5 @@
 import ./burrow { TooManyFacts }
+import ./playthrough { sample, sample_count }
 
 fn harmless_style(topic: Topic) -> Style {
   Style.all.first_where(style => Answer { topic, style }.stance() is none)
@@ -98,12 +99,19 @@ test "a race ends at the third doubt, or else after nine laps" (seed: Int, choic
   }
 }
 
-// Replays the race from the twin's side, with only what reached her.
 test "each of her answers follows from what she had heard or been sent by then" (
   seed: Int,
   choices: List<u8>,
 ) {
-  race = played(seed, 2, choices)
+  replay_from_her_side(played(seed, 2, choices))
+}
+
+test "her answers follow from what reached her on the late laps too" {
+  replay_from_her_side(sample(each(0..sample_count)).race)
+}
+
+// Expects the same answers from a twin who is given only what reached this one.
+fn replay_from_her_side(race: Race) {
   var alone = Twin.new(race.twin.habit)
   for round, message in race.burrow.messages.filter(message => message.direction == :to_twin) {
     for fact in message.facts { alone.learn(fact) }
