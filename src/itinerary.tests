@@ -51,3 +51,13 @@ test "a remark about his mood is true, and leaves only one that he could have be
     }
   }
 }
+
+test "he yawns once on laps 1 and 3, and keeps back just one remark, on lap 5" (seed: Int) {
+  laps = dealt(seed)
+  expect laps.map(lap => lap.questions.count(question => question.is_dull))
+    == [1, 0, 1, 0, 0, 0, 0, 0, 0]
+  expect laps.map(lap => lap.questions.count(question => not question.is_check))
+    == [3, 2, 3, 2, 3, 2, 3, 2, 0]
+  expect laps.map(lap => lap.questions.count(question => question.remark is not none))
+    == [0, 0, 2, 0, 1, 0, 2, 0, 2]
+}

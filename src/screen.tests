@@ -1,5 +1,6 @@
 // These tests set each page of the sample games beside what really happened in the race.
 import ./playthrough { Step, flowing, sample, sample_count }
+import ./repertoire
 import ./twin { Twin }
 
 fn spoken_habit(twin: Twin) -> Text {
@@ -69,4 +70,130 @@ test "the ending says who won, and how many doubts he had" {
   doubts = last.game.race.exchanges.count(exchange => exchange.doubt is not none)
   expect words.filter(phrase => page.contains(phrase)) == [words[doubts]]
   expect page.contains("=== YOU WIN ===") == (doubts < 3)
+}
+
+fn menu(answers: [Answer]) -> Text {
+  var items = List<Text>()
+  for at, answer in answers { items.push("{at + 1} {answer.style.name} {answer.line()}") }
+  items.join(" ")
+}
+
+// What he could truly say before he checks an answer of the twin's. If he denies a mood, the player
+// must be able to rule out the third, as the one that he had been in just before.
+fn true_remarks(race: Race, question: Question) -> List<Text> {
+  at = race.exchanges.find_where(exchange => exchange.question.topic == question.topic)
+    else panic("she answered a lap ago")
+  hers = race.exchanges[at]
+  subject = question.topic.subject
+  moods = [hers.question.mood, race.exchanges[at - 1].question.mood]
+  [denied] = Mood.all.filter(mood => not moods.has(mood)) else panic("his mood had changed")
+  [
+    "HARE: I keep thinking about {subject}. {repertoire.entry(hers.said.answer).hint}",
+    "HARE: Forgive me for being so {hers.question.mood.name} when I asked about {subject}.",
+    "HARE: Say what you like, I wasn't {denied.name} when I asked about {subject}.",
+  ]
+}
+
+// The lines after the last blank one.
+fn last_paragraph(page: Page) -> Text {
+  blank = page.lines.find_last_where(line => line.is_empty()) else panic("there's no blank line")
+  flowing(page.lines[blank..])
+}
+
+test "each question has its own menu, and each remark before one is true" {
+  for step in sample(each(0..sample_count)).steps {
+    race = step.game.race
+    :question(question) = race.turn() else continue
+    choices = menu(Style.all.map(style => Answer { topic: question.topic, style }))
+    printed = last_paragraph(step.page)
+    if not question.is_check {
+      expect printed == "HARE: {question.topic.question} {choices} Invent something. (1, 2 or 3)"
+      continue
+    }
+
+    expect printed.ends_with(
+      "{question.topic.question} {choices} What did Bramble say? (1, 2 or 3)"
+    )
+    remark = printed.cut_text(" HARE: {dialogue.asking(question)}").0
+    if question.remark is none {
+      expect remark == "He gives nothing away about this one."
+    } else {
+      expect true_remarks(race, question).has(remark)
+    }
+  }
+}
+
+test "the burrow offers this lap's inventions, and gives the mood in which he will check them" {
+  played = sample(each(0..sample_count))
+  for at, step in played.steps {
+    if step.game.race.turn() is not :burrow { continue }
+    so_far = step.game.race.exchanges
+    offered = menu(so_far.last_items(3).map(exchange => exchange.said.answer))
+    room = played.limit.with_noun("fact", "facts")
+    expect last_paragraph(step.page)
+      .starts_with("You put your nose in the burrow. It carries {room}. {offered} Send which?")
+
+    hers = played.steps[at + 1].game.race.exchanges[so_far.size..]
+    for check in hers.filter(exchange => exchange.question.is_check) {
+      expect flowing(step.page.lines).contains("He is {check.question.mood.name.upper_ascii()}.")
+    }
+  }
+}
+
+test "the rules give the habit that she has, with the explanation that fits it" {
+  descriptions = [
+    "grand if he's smug, cosy if he's weary, gloomy if he's cross. She won't be outdone,",
+    "gloomy if he's smug, grand if he's weary, cosy if he's cross. She spoils his fun,",
+    "cosy if he's smug, gloomy if he's weary, grand if he's cross. She takes smugness for",
+  ]
+  var told = List<Str>()
+  for seed in 0..20 {
+    played = sample(seed)
+    description = descriptions.first_where(text => text.starts_with(spoken_habit(played.race.twin)))
+      else panic("she has a habit that isn't one of the three")
+    expect flowing(played.opening.lines).contains("Today it's {description}")
+    told.push_unique(description)
+  }
+
+  expect told.size == 3
+}
+
+test "the story has the player's answers and her replies, and nothing else that she said" {
+  played = sample(each(0..sample_count))
+  var sent = List<Answer>()
+  for step in played.steps.filter(step => step.game.race.turn() is not :over(_)) {
+    sent += step.sent
+    race = step.game.race
+    var story: Text = "Your story so far:"
+    mine = race.exchanges.filter(exchange => exchange.said.lap % 2 == 1)
+    for exchange in mine {
+      fact = exchange.said.answer
+      label = if exchange.question.is_check {
+        "checked"
+      } else if sent.has(fact) {
+        "sent"
+      } else {
+        "not sent"
+      }
+
+      story += " {label} About {fact.topic.subject}: {fact.line()}"
+    }
+
+    for message in race.burrow.messages.filter(message => message.direction == :from_twin) {
+      for fact in message.facts {
+        if mine.any(exchange => exchange.question.topic == fact.topic) { continue }
+        story += " from her About {fact.topic.subject}: {fact.line()}"
+      }
+    }
+
+    var game = copy step.game
+    expect flowing(game.respond("story").lines) == "{story} {prompt_after(step)}"
+  }
+}
+
+// The end of the step's page, from where it asks for the next line.
+fn prompt_after(step: Step) -> Text {
+  paragraphs = step.page.lines.split_where(line => line.is_empty())
+  count = if step.game.race.turn() is :burrow { 2 } else { 1 }
+  paragraphs.last_items(count).map(lines => flowing(lines)).join(" ")
 }
