@@ -1,3 +1,4 @@
+import ./playthrough { sample, sample_count }
 import ./talk { Stance, Style, Topic, conflict }
 
 fn doubt_over(earlier: Answer, later: Answer) -> Doubt {
@@ -64,4 +65,18 @@ test "his first remarks are about what the twin really said, and the mood that h
   [first, second, ..] = race.laps[2].questions else panic("he checks two answers")
   expect remark(race, first)?.ends_with(repertoire.entry(hinted.said.answer).hint) == true
   expect remark(race, second)?.contains("so {moody.question.mood.name} when") == true
+}
+
+test "he objects only over a doubt, and agrees only when both ends gave the same answer" {
+  race = sample(each(0..sample_count)).race
+  for at, exchange in race.exchanges {
+    words = reaction(race, exchange)
+    if exchange.doubt is some(doubt) {
+      expect words == accusation(doubt)
+    } else if race.exchanges[..at].any(past => past.said.answer == exchange.said.answer) {
+      expect agreements.has(words)
+    } else {
+      expect words == repertoire.entry(exchange.said.answer).retort
+    }
+  }
 }

@@ -1,7 +1,7 @@
 import ./dialogue
+import ./playthrough
 
-// The page as one line, so that a test needn't know where it wraps.
-fn flowing(page: Page) -> Text { page.lines.join(" ").words().list().join(" ") }
+fn flowing(page: Page) -> Text { playthrough.flowing(page.lines) }
 
 fn game_after(seed: Int, lines: [Str]) -> Game {
   var game = Game.new(seed, 2)

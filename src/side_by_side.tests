@@ -1,3 +1,4 @@
+import ./playthrough { flowing, sample, sample_count }
 import ./talk { Style }
 
 // Plays up to `turns` turns in one style, with a burrow that carries everything. A player who is
@@ -20,8 +21,8 @@ fn played(seed: Int, turns: Int, style: Style, is_careful: Bool) -> Race {
 
 // Expects the column to hold all that was said at that end, in the order that it was said.
 fn expect_conversation(column: [Text], race: Race, end: End) {
-  flowing = column.join(" ").words().list().join(" ")
-  var rest = flowing[..]
+  conversation = flowing(column)
+  var rest = conversation[..]
   for exchange in race.exchanges.filter(exchange => exchange.said.end == end) {
     remarks = [dialogue.remark(race, exchange.question)].filter_map(remark => remark)
     speeches: List<Text> = [
@@ -50,4 +51,42 @@ test "the two answers to a question face each other" {
   var page = Page.new()
   show(played(7, 4, :gloomy, is_careful: true), edit page)
   expect page.lines.has("YOU:  A lawnmower.                     | HER:  A lawnmower.")
+}
+
+// All that one end's column should say about a topic.
+fn expected_cell(race: Race, topic: Topic, end: End) -> Text {
+  exchange = race.exchanges.first_where(
+    past => past.said.answer.topic == topic and past.said.end == end
+  ) else return "(Never asked.)"
+  mood = exchange.question.mood.name
+  var cell: Text = "(Lap {exchange.said.lap})"
+  if dialogue.remark(race, exchange.question) is some(remark) { cell += " HARE: {remark}" }
+  cell += " HARE: {dialogue.asking(exchange.question)}"
+
+  line = exchange.said.answer.line()
+  cell += match exchange.reason {
+    none => " YOU: {line}"
+    some(:knew) => " HER: {line} (She knew this one.)"
+    some(:habit) => " HER: {line} (Habit: he was {mood}.)"
+    some(:dodged) => " HER: {line} (He was {mood}, but her habit wouldn't have fitted the story.)"
+  }
+
+  cell += " HARE: {dialogue.reaction(race, exchange)}"
+  if exchange.question.is_dull { cell += " (He yawns.)" }
+  cell
+}
+
+test "the record has each topic once, with the true lap and reason, wherever the game ends" {
+  seed = each(0..sample_count)
+  steps = sample(seed).steps
+  for step in [steps[seed % steps.size], steps[steps.size - 1]] {
+    var game = copy step.game, topics = List<Topic>()
+    for exchange in game.race.exchanges { topics.push_unique(exchange.said.answer.topic) }
+
+    blocks = game.respond("quit").lines.split_where(line => line.starts_with("---"))[1..]
+    expect blocks.map(rows => flowing(rows.map(row => "{row[..38]}")))
+      == topics.map(topic => expected_cell(game.race, topic, :top))
+    expect blocks.map(rows => flowing(rows.map(row => "{row[40..]}")))
+      == topics.map(topic => expected_cell(game.race, topic, :bottom))
+  }
 }
