@@ -1,5 +1,6 @@
 // These tests run the real main on a simulated machine.
 import server/scenarios { becomes_true, run_command, start_command }
+import ./playthrough
 
 fn with_game(scene: fn()) { scenarios.run(main, autostart: false, scene) }
 
@@ -45,6 +46,19 @@ test "the last line of a new race repeats that race" with scenarios {
     first = run_command("--limit 1", input: input)
     options = first.stdout.cut_text("To run this race again: ").1 else panic("there's no last line")
     expect run_command(options.trim(), input: input) == first
+  })
+}
+
+test "a whole game is printed with no line left out, down to the end of the record" with scenarios {
+  seed = each(0..10)
+  played = playthrough.sample(seed)
+  var game = copy played.steps[played.steps.size - 1].game
+  pages = [played.opening] + played.steps.map(step => step.page) + [game.finish()]
+  options = "--seed {seed} --limit {played.limit}"
+  with_game(() => {
+    input = played.steps.map(step => "{step.typed}\n").join("")
+    expect run_command(options, input: input).stdout
+      == pages.flat_map(page => page.lines).join("\n") + "\n\nTo run this race again: {options}\n"
   })
 }
 

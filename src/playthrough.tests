@@ -11,7 +11,7 @@ import ./talk { Answer, Style, conflict }
 pub const sample_count = 80
 
 // One line that was typed: the facts that it sent, the page that it brought, and the game after it.
-pub data Step { before: Race, sent: List<Answer>, page: Page, game: Game }
+pub data Step { before: Race, typed: Text, sent: List<Answer>, page: Page, game: Game }
 
 pub data Playthrough { limit: Limit, opening: Page, steps: List<Step>, race: Race }
 
@@ -37,7 +37,7 @@ pub fn sample(seed: Int) -> Playthrough {
 
     page = game.respond(typed)
     expect game.race != before
-    steps.push(Step { before, sent, page, game })
+    steps.push(Step { before, typed, sent, page, game })
   }
 
   Playthrough { limit, opening, steps, race: game.race }

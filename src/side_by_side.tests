@@ -50,6 +50,7 @@ test "each column has one whole conversation, however far the race got" (seed: I
 test "the two answers to a question face each other" {
   var page = Page.new()
   show(played(7, 4, :gloomy, is_careful: true), edit page)
+  expect page.lines.has("YOU, AT THE TOP                        | BRAMBLE, AT THE BOTTOM")
   expect page.lines.has("YOU:  A lawnmower.                     | HER:  A lawnmower.")
 }
 
