@@ -73,6 +73,9 @@ test "he objects only over a doubt, and agrees only when both ends gave the same
     words = reaction(race, exchange)
     if exchange.doubt is some(doubt) {
       expect words == accusation(doubt)
+      for said in [doubt.earlier, exchange.said] {
+        expect words.contains("On lap {said.lap}, about {said.answer.topic.subject}, you said")
+      }
     } else if race.exchanges[..at].any(past => past.said.answer == exchange.said.answer) {
       expect agreements.has(words)
     } else {

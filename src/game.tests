@@ -30,6 +30,14 @@ test "a mistyped line costs nothing, and the prompt comes again" (seed: Int) {
   expect flowing(page).ends_with(if before.turn() is :burrow { "or none)" } else { "(1, 2 or 3)" })
 }
 
+test "help repeats the rules, with the true numbers of laps, doubts and facts" {
+  var game = Game.new(7, 4)
+  help = flowing(game.respond(each("help", "?")))
+  for words in ["a race of 9 laps", "At 3 doubts", "up to 4 facts"] {
+    expect help.contains(words) and flowing(game.opening()).contains(words)
+  }
+}
+
 test "spaces and capitals don't matter" {
   expect game_after(7, ["  Cosy "]).race == game_after(7, ["2"]).race
   expect game_after(7, ["QUIT"]).is_over

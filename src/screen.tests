@@ -63,6 +63,27 @@ test "the player's answer is printed with the hare's reaction, his doubt and his
   }
 }
 
+test "an answer of hers is printed only in her reply, in a doubt, on a menu or as the player's" {
+  for step in sample(each(0..sample_count)).steps {
+    race = step.game.race
+    latest = race.exchanges[step.before.exchanges.size..]
+    doubts = latest.filter_map(exchange => exchange.doubt)
+    var shown = doubts.flat_map(doubt => [doubt.earlier.answer, doubt.later.answer])
+    for message in race.burrow.messages[step.before.burrow.messages.size..] {
+      if message.direction == :from_twin { shown += message.facts }
+    }
+
+    if step.before.turn() is not :burrow { shown.push(latest[0].said.answer) }
+    page = flowing(step.page.lines)
+    for exchange in race.exchanges.filter(exchange => exchange.said.end == :bottom) {
+      answer = exchange.said.answer
+      is_on_menu = race.turn() is :question(question) and question.topic == answer.topic
+      expect page.count(answer.line())
+        == shown.count(fact => fact == answer) + if is_on_menu { 1 } else { 0 }
+    }
+  }
+}
+
 test "the ending says who won, and how many doubts he had" {
   last = sample(each(0..sample_count)).steps.last() else panic("a race has turns")
   page = flowing(last.page.lines)

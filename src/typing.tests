@@ -13,3 +13,20 @@ test "facts are chosen by number" {
   expect parse_facts(each("none", "0"), [name, age, job])?.size == 0
   expect parse_facts(each("", ",", "4", "1 1", "10", "-1", "1 x", "é"), [name, age, job]) is none
 }
+
+test "of all the short lines, only those that name a choice are taken for one" {
+  keys = ["", "0", "1", "2", "3", "4", " ", ",", "x"]
+  line = "{each(keys)}{each(keys)}{each(keys)}".trim()
+  styles = Map.of_pairs([("1", Style.grand), ("2", Style.cosy), ("3", Style.gloomy)])
+  expect parse_style(line) == styles.get(line)
+
+  offered = [name, age, job]
+  digits = line.replace(" ", "").replace(",", "")
+  is_choice =
+    not digits.is_empty() and ["1", "2", "3"].count(digit => digits.contains(digit)) == digits.size
+  if is_choice {
+    expect parse_facts(line, offered) == digits.bytes.map(digit => offered[digit - '1'])
+  } else {
+    expect parse_facts(line, offered)?.size == if line == "0" { 0 } else { none }
+  }
+}
