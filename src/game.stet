@@ -1,5 +1,5 @@
 // Turns each line that the player types into a move in the race, and the lines to print.
-import ./burrow { Limit, TooManyFacts }
+import ./burrow { Limit, Message, TooManyFacts }
 import ./race { Race }
 import ./screen { Page }
 import ./side_by_side
@@ -52,6 +52,22 @@ pub fn Game.respond(edit self, typed: Str) -> Page {
 
   claim if was.turn() is not :over(_) and words != "quit" and words != "q" {
     @is_over == old @is_over
+  }
+
+  // A line that's read as an answer, or as facts that fit, is taken as just that.
+  spec is_command = words is "quit" | "q" | "story" | "help" | "?"
+  claim if not is_command
+      and was.turn() is :question(_)
+      and typing.parse_style(words) is some(style) {
+    @race.exchanges.size == was.exchanges.size + 1
+      and @race.exchanges[was.exchanges.size].said.answer.style == style
+  }
+
+  claim if not is_command
+      and was.turn() is :burrow
+      and typing.parse_facts(words, was.inventions(was.lap)) is some(facts)
+      and facts.size <= was.burrow.limit {
+    @race.burrow.messages.get(was.burrow.messages.size) == Message { direction: :to_twin, facts }
   }
 
   var page = Page.new()
