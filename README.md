@@ -26,24 +26,44 @@ Answer with a number or a style, as in `2` or `cosy`. At the burrow, type the fa
 
 ## What's proved
 
-- Bramble knows only her own answers, answers that the hare quoted to her, and facts that were sent
-  to her.
-- Given what she knows, she repeats a known answer to the question, or else follows her habit unless
-  it would conflict with what she knows. She never invents something that she knows to conflict.
+These hold on every lap of every race.
+
+- Bramble knows just her own answers, answers that the hare quoted to her, and facts that were sent
+  to her. Each answer that she gives follows from her habit, the question, his mood, and what had
+  reached her by then. The questions, the moods and her habit are fixed before the race.
+- She repeats a known answer to the question. Otherwise she follows her habit, or if that would
+  conflict with what she knows, takes the next style on the menu that wouldn't. The reason that's
+  kept with her answer is the true one.
 - Each of the hare's doubts holds two answers that were really given and that conflict: two answers
   to one question, or opposite sides of one matter. He doubts every new answer that conflicts with an
-  earlier one, and never an answer that he has heard before.
+  earlier one, over the latest such answer, and never doubts an answer that he has heard before.
 - No message through the burrow, either way, has more facts than the limit, and nor do a message and
-  its reply together. A message within the limit is never refused, and a refused one changes nothing.
+  its reply together. The limit is the one from the command line, and never changes. Her reply has
+  only what she invented on that lap.
+- A line that's read as an answer, or as facts that fit the burrow, is played as just that. Any other
+  line leaves the race as it was, and no line but `quit` or `q` cuts a race short.
+- No answer or message is changed or lost from the race's history.
+
+The proofs stop short of the printed words. The code that prints her reply is proved to be given just
+what the burrow carried, but what it does with that is only tested. They also take two tables as
+given: the side that each answer takes, and the style that each habit gives for each mood.
 
 ## What's only tested
 
-- That an answer takes a side only where its words do, and that the hare prints both quotations.
-- That the limit which is printed is the one that's kept.
-- That the race asks Bramble with the right question and mood, and that the hare's remarks are true.
-- That the two columns at the end have every question, remark, answer and reaction, in order.
-- That typed lines are read as they were meant, and that a mistyped one costs nothing.
+Most of these are tested on 80 sample games. Between them they have limits of 1, 2, 3 and 5, a doubt
+on each lap from 2 to 9, and every ending.
+
+- That the printed reply is the one that she sent, and that no other answer of hers is given away.
+- That the limit, the habit, the lap, the number of doubts and the ending are printed truly.
+- That the hare prints both quotations and the true reason, for every pair of answers that conflict.
+- That his remarks and the mood that he leaves in are true, and that each hint leads to one answer.
+  Hints, and the sides that answers take, are checked by key words, so new wording needs a reader too.
+- That he asks all that was dealt, in order, and that the race ends at three doubts or nine laps.
+- That the burrow offers the lap's three inventions, and that `story` lists what it should.
+- That the two columns at the end have every question, remark, answer, reason and reaction, in order.
+- That typed lines are read as they were meant, and that the program prints each page whole.
 - That the game is fair. Over 200 races, a simulated player who sees only the printed page and follows
   its advice wins at least 195, and one who guesses wins at most 5.
 
-Indexes and lookups, such as finding the answer that a hint is about, are checked at run time.
+Indexes and lookups, such as finding the answer that a hint is about, are checked at run time. So is
+the rule that an answer or a message comes only on its turn.
