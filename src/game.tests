@@ -30,6 +30,12 @@ test "a mistyped line costs nothing, and the prompt comes again" (seed: Int) {
   expect flowing(page).ends_with(if before.turn() is :burrow { "or none)" } else { "(1, 2 or 3)" })
 }
 
+test "q, the key below 1, doesn't end the race" { expect not game_after(7, ["1", "q"]).is_over }
+
+test "0, which isn't on the burrow's list, doesn't use up the message" {
+  expect game_after(7, ["1", "2", "3", "0"]).race.turn() is :burrow
+}
+
 test "help repeats the rules, with the true numbers of laps, doubts and facts" {
   var game = Game.new(7, 4)
   help = flowing(game.respond(each("help", "?")))
