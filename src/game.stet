@@ -37,7 +37,7 @@ pub fn Game.respond(edit self, typed: Str) -> Page {
     sent.size + reply.size <= old @race.burrow.limit
   }
 
-  // A line that's refused leaves the race as it was, and only quitting ends the game early.
+  // A line that's refused leaves the race as it was, and "quit" alone ends the game early.
   spec words = typed.trim().lower_ascii()
   spec was = old @race
   claim if was.turn() is :question(_) and typing.parse_style(words) is none {
@@ -50,9 +50,7 @@ pub fn Game.respond(edit self, typed: Str) -> Page {
         and facts.size <= was.burrow.limit)
   }
 
-  claim if was.turn() is not :over(_) and words != "quit" and words != "q" {
-    @is_over == old @is_over
-  }
+  claim if was.turn() is not :over(_) { @is_over == (old @is_over or words == "quit") }
 
   // A line that's read as an answer, or as facts that fit, is taken as just that.
   spec is_command = words is "quit" | "q" | "story" | "help" | "?"

@@ -36,6 +36,16 @@ test "0, which isn't on the burrow's list, doesn't use up the message" {
   expect game_after(7, ["1", "2", "3", "0"]).race.turn() is :burrow
 }
 
+test "a single key changes the game only if it's a number on the menu" {
+  before = game_after(7, ["1", "2", "3"][..each(0, 3)])
+  for code in 0..128 {
+    key = "{Char(u8(code))}"
+    var game = copy before
+    _ = game.respond(key)
+    expect (game != before) == (key is "1" | "2" | "3")
+  }
+}
+
 test "help repeats the rules, with the true numbers of laps, doubts and facts" {
   var game = Game.new(7, 4)
   help = flowing(game.respond(each("help", "?")))

@@ -13,6 +13,9 @@ pub fn parse_facts(line: Str, offered: [Answer]) -> List<Answer>? {
     every fact in facts { offered.has(fact) }
   }
 
+  // The player's message is never given up, unless they say so.
+  claim (result is some(facts) and facts.is_empty()) == (line == "none")
+
   var chosen = List<Answer>()
   if line == "none" or line == "0" { return chosen }
   for byte in line.bytes {
