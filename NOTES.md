@@ -25,6 +25,8 @@
 - On lap 5 he makes no remark about one of the twin's inventions, so it's a guess unless the burrow
   had room for her to send it.
 - Only the three inventions of the current lap can be sent. Unused room isn't saved for later.
-- At the burrow, a blank line or a repeated number is refused, and isn't taken as a choice.
+- At the burrow, a blank line, a repeated number or a `0` is refused, and isn't taken as a choice.
+  Numbers may have commas between them, or nothing, so `13` sends the first and the third.
+- `quit` has no short form, since `q` is the key below `1`.
 - The twin has one of three habits, which the seed chooses.
 - The end of the input is the same as `quit`. Winning, losing and quitting all exit with 0.

@@ -41,7 +41,8 @@ These hold on every lap of every race.
   its reply together. The limit is the one from the command line, and never changes. Her reply has
   only what she invented on that lap.
 - A line that's read as an answer, or as facts that fit the burrow, is played as just that. Any other
-  line leaves the race as it was, and no line but `quit` or `q` cuts a race short.
+  line leaves the race as it was. Only `quit` cuts a race short, and only `none` sends an empty
+  message.
 - No answer or message is changed or lost from the race's history.
 
 The proofs stop short of the printed words. The code that prints her reply is proved to be given just

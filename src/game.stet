@@ -53,7 +53,7 @@ pub fn Game.respond(edit self, typed: Str) -> Page {
   claim if was.turn() is not :over(_) { @is_over == (old @is_over or words == "quit") }
 
   // A line that's read as an answer, or as facts that fit, is taken as just that.
-  spec is_command = words is "quit" | "q" | "story" | "help" | "?"
+  spec is_command = words is "quit" | "story" | "help" | "?"
   claim if not is_command
       and was.turn() is :question(_)
       and typing.parse_style(words) is some(style) {
@@ -72,7 +72,7 @@ pub fn Game.respond(edit self, typed: Str) -> Page {
   if @race.turn() is :over(_) { return @finish() }
 
   match typed.trim().lower_ascii() {
-    "quit" | "q" => return @finish()
+    "quit" => return @finish()
     "story" => page.story(@race)
     "help" | "?" => page.rules(@race)
     line => if @race.turn() is :burrow { @send(line, edit page) } else { @answer(line, edit page) }

@@ -17,7 +17,7 @@ pub fn parse_facts(line: Str, offered: [Answer]) -> List<Answer>? {
   claim (result is some(facts) and facts.is_empty()) == (line == "none")
 
   var chosen = List<Answer>()
-  if line == "none" or line == "0" { return chosen }
+  if line == "none" { return chosen }
   for byte in line.bytes {
     if byte is ' ' | ',' { continue }
     fact = try offered.get(Int(try byte.to_digit(10)) - 1)

@@ -10,8 +10,9 @@ test "an answer is chosen by number or by style" {
 
 test "facts are chosen by number" {
   expect parse_facts(each("1 3", "1,3", "1, 3", "13"), [name, age, job]) == [name, job]
-  expect parse_facts(each("none", "0"), [name, age, job])?.size == 0
-  expect parse_facts(each("", ",", "4", "1 1", "10", "-1", "1 x", "é"), [name, age, job]) is none
+  expect parse_facts("none", [name, age, job])?.size == 0
+  expect parse_facts(each("", ",", "0", "4", "1 1", "10", "-1", "1 x", "é"), [name, age, job])
+    is none
 }
 
 test "of all the short lines, only those that name a choice are taken for one" {
@@ -27,6 +28,6 @@ test "of all the short lines, only those that name a choice are taken for one" {
   if is_choice {
     expect parse_facts(line, offered) == digits.bytes.map(digit => offered[digit - '1'])
   } else {
-    expect parse_facts(line, offered)?.size == if line == "0" { 0 } else { none }
+    expect parse_facts(line, offered) is none
   }
 }
