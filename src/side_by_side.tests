@@ -1,3 +1,4 @@
+import ./game { Game }
 import ./playthrough { flowing, sample, sample_count }
 import ./talk { Style }
 
@@ -90,4 +91,11 @@ test "the record has each topic once, with the true lap and reason, wherever the
     expect blocks.map(rows => flowing(rows.map(row => "{row[40..]}")))
       == topics.map(topic => expected_cell(game.race, topic, :bottom))
   }
+}
+
+test "a player who quits at a question isn't told that it was never asked" {
+  var game = Game.new(7, 2)
+  for line in ["3", "3", "3"] { _ = game.respond(line) }
+  expect flowing(game.respond("1").lines).contains("Remind me. Where were you at midnight")
+  expect game.respond("quit").lines.has("(Lap 3)                                | (Lap 2)")
 }
