@@ -99,3 +99,35 @@ test "a player who quits at a question isn't told that it was never asked" {
   expect flowing(game.respond("1").lines).contains("Remind me. Where were you at midnight")
   expect game.respond("quit").lines.has("(Lap 3)                                | (Lap 2)")
 }
+
+// What the hare says on these lines, a speech at a time. A speech goes on while it's indented.
+fn hares_speeches(lines: [Text]) -> List<Text> {
+  var speeches = List<Text>()
+  for at, line in lines {
+    if not line.starts_with("HARE: ") { continue }
+    var end = at + 1
+    while lines.get(end) is some(next) and next.starts_with("      ") { end += 1 }
+    speeches.push(flowing(lines[at..end]).trim_suffix(" (He yawns.)"))
+  }
+
+  speeches
+}
+
+test "wherever the player stops, their column has just what the hare had said to them on screen" {
+  playthrough = sample(each(0..20))
+  var heard = hares_speeches(playthrough.opening.lines)
+  for step in playthrough.steps {
+    // What carries up the field before he arrives was said to her.
+    lines = step.page.lines
+    arrival = if step.before.turn() is :burrow {
+      lines.find_where(line => line.starts_with("===")) else panic("a lap or an ending follows")
+    } else {
+      0
+    }
+
+    heard += hares_speeches(lines[arrival..])
+    var game = copy step.game
+    rows = game.respond("quit").lines.filter(line => line.contains(" |"))
+    expect hares_speeches(rows.map(row => "{row[..38]}")) == heard
+  }
+}
