@@ -14,7 +14,7 @@
 2. The hare grows suspicious only over two answers that really conflict, and he can quote both.
 3. No message through the burrow carries more facts than the limit that I was told.
 4. My twin keeps to the habits that I was told, and the hare's remarks about her are true.
-5. At the end I see both conversations side by side, with nothing that was answered left out.
+5. At the end I see both conversations side by side, with nothing that was asked or answered left out.
 6. A line that I mistype costs me nothing.
 
 ## Other rules that a player would notice

@@ -92,7 +92,7 @@ pub fn Game.finish(edit self) -> Page {
     )
   }
 
-  if not @race.exchanges.is_empty() { side_by_side.show(@race, edit page) }
+  side_by_side.show(@race, edit page)
   page
 }
 

@@ -2,6 +2,7 @@
 // answers in the order that he heard them, so each column also reads in the order that it happened.
 import ./dialogue
 import ./hare { End }
+import ./itinerary { Question }
 import ./race { Exchange, Race }
 import ./screen { Page, hanging }
 import ./talk { Topic }
@@ -16,9 +17,11 @@ data Column { question: List<Text> = [], answer: List<Text> = [], reaction: List
 pub fn show(race: Race, edit page: Page) {
   page.paragraph("=== WHAT YOU BOTH SAID ===")
   add_columns(edit page, ["YOU, AT THE TOP"], ["BRAMBLE, AT THE BOTTOM"])
-  for exchange in race.exchanges.filter(exchange => not exchange.question.is_check) {
-    left = column(race, exchange.question.topic, :top)
-    right = column(race, exchange.question.topic, :bottom)
+  var asked = race.exchanges.map(exchange => exchange.question)
+  if race.turn() is :question(waiting) { asked.push(waiting) }
+  for question in asked.filter(question => not question.is_check) {
+    left = column(race, question.topic, :top)
+    right = column(race, question.topic, :bottom)
     page.add("-".repeat(column_width) + "-+-" + "-".repeat(column_width))
     add_columns(edit page, left.question, right.question)
     add_columns(edit page, left.answer, right.answer)
@@ -34,21 +37,24 @@ fn add_columns(edit page: Page, left: [Text], right: [Text]) {
 }
 
 fn column(race: Race, topic: Topic, end: End) -> Column {
-  exchange = race.exchange_about(topic, end) else return Column { question: ["(Never asked.)"] }
-
-  var question: List<Text> = ["(Lap {exchange.said.lap})"]
-  if dialogue.remark(race, exchange.question) is some(remark) {
-    question += speech("HARE: ", remark)
+  if end == :top and race.turn() is :question(waiting) and waiting.topic == topic {
+    return Column { question: asking(race, race.lap, waiting), answer: ["(Never answered.)"] }
   }
 
-  question += speech("HARE: ", dialogue.asking(exchange.question))
+  exchange = race.exchange_about(topic, end) else return Column { question: ["(Never asked.)"] }
 
   var answer = speech(if end == :top { "YOU:  " } else { "HER:  " }, exchange.said.answer.line())
   if exchange.reason is some(reason) { answer += speech("      ", aside(reason, exchange)) }
 
   var reaction = speech("HARE: ", dialogue.reaction(race, exchange))
   if exchange.question.is_dull { reaction += speech("      ", "(He yawns.)") }
-  Column { question, answer, reaction }
+  Column { question: asking(race, exchange.said.lap, exchange.question), answer, reaction }
+}
+
+fn asking(race: Race, lap: Int, question: Question) -> List<Text> {
+  var lines: List<Text> = ["(Lap {lap})"]
+  if dialogue.remark(race, question) is some(remark) { lines += speech("HARE: ", remark) }
+  lines + speech("HARE: ", dialogue.asking(question))
 }
 
 fn speech(label: Str, text: Str) -> List<Text> { hanging(label, text, column_width) }

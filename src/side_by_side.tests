@@ -55,16 +55,26 @@ test "the two answers to a question face each other" {
   expect page.lines.has("YOU:  A lawnmower.                     | HER:  A lawnmower.")
 }
 
+fn expected_question(race: Race, lap: Int, question: Question) -> Text {
+  var text: Text = "(Lap {lap})"
+  if dialogue.remark(race, question) is some(remark) { text += " HARE: {remark}" }
+  "{text} HARE: {dialogue.asking(question)}"
+}
+
 // All that one end's column should say about a topic.
 fn expected_cell(race: Race, topic: Topic, end: End) -> Text {
   exchange = race.exchanges.first_where(
     past => past.said.answer.topic == topic and past.said.end == end
-  ) else return "(Never asked.)"
-  mood = exchange.question.mood.name
-  var cell: Text = "(Lap {exchange.said.lap})"
-  if dialogue.remark(race, exchange.question) is some(remark) { cell += " HARE: {remark}" }
-  cell += " HARE: {dialogue.asking(exchange.question)}"
+  ) else {
+    if race.turn() is :question(waiting) and waiting.topic == topic and end == :top {
+      return "{expected_question(race, race.lap, waiting)} (Never answered.)"
+    }
 
+    return "(Never asked.)"
+  }
+
+  mood = exchange.question.mood.name
+  var cell = expected_question(race, exchange.said.lap, exchange.question)
   line = exchange.said.answer.line()
   cell += match exchange.reason {
     none => " YOU: {line}"
@@ -84,6 +94,7 @@ test "the record has each topic once, with the true lap and reason, wherever the
   for step in [steps[seed % steps.size], steps[steps.size - 1]] {
     var game = copy step.game, topics = List<Topic>()
     for exchange in game.race.exchanges { topics.push_unique(exchange.said.answer.topic) }
+    if game.race.turn() is :question(waiting) { topics.push_unique(waiting.topic) }
 
     blocks = game.respond("quit").lines.split_where(line => line.starts_with("---"))[1..]
     expect blocks.map(rows => flowing(rows.map(row => "{row[..38]}")))
@@ -98,6 +109,12 @@ test "a player who quits at a question isn't told that it was never asked" {
   for line in ["3", "3", "3"] { _ = game.respond(line) }
   expect flowing(game.respond("1").lines).contains("Remind me. Where were you at midnight")
   expect game.respond("quit").lines.has("(Lap 3)                                | (Lap 2)")
+}
+
+test "a player who quits at once sees the one question that was asked" {
+  var game = Game.new(7, 2)
+  expect game.respond("quit").lines.last_items(3).map(line => flowing([line]))
+    == ["(Lap 1) | (Never asked.)", "HARE: Who was your first coach? |", "(Never answered.) |"]
 }
 
 // What the hare says on these lines, a speech at a time. A speech goes on while it's indented.
