@@ -67,6 +67,13 @@ test "the story has what was said, sent and received, and keeps the twin's other
   expect not story.contains("About last night")
 }
 
+test "the story keeps a fact that she sent, even after the player has contradicted it" {
+  var game = game_after(7, ["3", "3", "3", "1", "1", "3"])
+  story = flowing(game.respond("story"))
+  expect story.contains("About your book: The Highway Code.")
+  expect story.contains("from her About your book: The big cookery one. I can't read,")
+}
+
 table Typed | line: Str {
   one       | "1"
   two       | "2"
