@@ -1,6 +1,7 @@
 // These tests set each page of the sample games beside what really happened in the race.
 import ./playthrough { Step, flowing, sample, sample_count }
 import ./repertoire
+import ./talk { Topic }
 import ./twin { Twin }
 
 fn spoken_habit(twin: Twin) -> Text {
@@ -209,6 +210,24 @@ test "the story has the player's answers and her replies, and nothing else that 
 
     var game = copy step.game
     expect flowing(game.respond("story").lines) == "{story} {prompt_after(step)}"
+  }
+}
+
+test "the story has each answer that the player gave or was sent, just once" {
+  answers = Topic.all.flat_map(topic => Style.all.map(style => Answer { topic, style }))
+  var told = List<Answer>()
+  for step in sample(each(0..sample_count)).steps {
+    if step.game.race.turn() is :over(_) { break }
+    page = flowing(step.page.lines)
+    told += answers.filter(
+      answer => page.contains("YOU: {answer.line()}") or page.contains("I said \"{answer.line()}\"")
+    )
+
+    var game = copy step.game
+    story = flowing(game.respond("story").lines)
+    for answer in told {
+      expect story.count("About {answer.topic.subject}: {answer.line()}") == 1
+    }
   }
 }
 
