@@ -28,5 +28,7 @@
 - At the burrow, a blank line, a repeated number or a `0` is refused, and isn't taken as a choice.
   Numbers may have commas between them, or nothing, so `13` sends the first and the third.
 - `quit` has no short form, since `q` is the key below `1`.
+- `story` lists each of the player's answers, and each fact from Bramble that the player hasn't
+  repeated. One that the player has contradicted stays, since the hare remembers both.
 - The twin has one of three habits, which the seed chooses.
 - The end of the input is the same as `quit`. Winning, losing and quitting all exit with 0.

@@ -162,7 +162,8 @@ pub fn Page.twins_lap(edit self, sent: [Answer], reply: [Answer], exchanges: [Ex
 // Reminds the player of their own answers and of what went through the burrow, and of nothing else.
 pub fn Page.story(edit self, race: Race) {
   @paragraph("Your story so far:")
-  for exchange in race.exchanges.filter(exchange => exchange.said.end == :top) {
+  own = race.exchanges.filter(exchange => exchange.said.end == :top)
+  for exchange in own {
     fact = exchange.said.answer
     was_sent = race.burrow.carried(:to_twin).has(fact)
     label = if exchange.question.is_check {
@@ -177,7 +178,7 @@ pub fn Page.story(edit self, race: Race) {
   }
 
   for fact in race.burrow.carried(:from_twin) {
-    if race.exchange_about(fact.topic, :top) is none { @story_item("from her", fact) }
+    if not own.any(exchange => exchange.said.answer == fact) { @story_item("from her", fact) }
   }
 }
 

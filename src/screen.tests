@@ -203,7 +203,7 @@ test "the story has the player's answers and her replies, and nothing else that 
 
     for message in race.burrow.messages.filter(message => message.direction == :from_twin) {
       for fact in message.facts {
-        if mine.any(exchange => exchange.question.topic == fact.topic) { continue }
+        if mine.any(exchange => exchange.said.answer == fact) { continue }
         story += " from her About {fact.topic.subject}: {fact.line()}"
       }
     }
