@@ -27,7 +27,8 @@ pub fn Game.respond(edit self, typed: Str) -> Page {
   // Only this lap's inventions can be sent.
   claim before Race.send(race, facts) { facts.all(fact => race.inventions(race.lap).has(fact)) }
 
-  // The page is given just what went through the burrow, so it has no more facts than the limit.
+  // Apart from his doubts, the page is given just what went through the burrow, so it has no more
+  // facts than the limit.
   claim Page.twins_lap.calls.size <= 1
   claim before Page.twins_lap(_, sent, reply, _) {
     last Race.send(_, facts) returned carried and sent == facts and reply == carried
@@ -107,8 +108,8 @@ fn Game.answer(edit self, line: Str, edit page: Page) {
 }
 
 fn Game.send(edit self, line: Str, edit page: Page) {
-  lap = @race.lap
-  facts = typing.parse_facts(line, @race.inventions(lap)) else {
+  earlier_doubts = @race.hare.doubts.size
+  facts = typing.parse_facts(line, @race.inventions(@race.lap)) else {
     page.paragraph(
       "Nothing was sent. Type numbers from the list, each just once, or none, or help."
     )
@@ -120,7 +121,7 @@ fn Game.send(edit self, line: Str, edit page: Page) {
     return
   }
 
-  page.twins_lap(facts, reply, @race.exchanges_on(lap + 1))
+  page.twins_lap(facts, reply, @race.hare.doubts[earlier_doubts..])
   if @race.turn() is not :over(_) { page.arrival(@race) }
 }
 

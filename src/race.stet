@@ -198,7 +198,7 @@ fn Race.let_twin_answer(edit self, question: Question) {
   if doubt is some(raised) { @twin.learn(raised.earlier.answer) }
 }
 
-pub fn Race.exchanges_on(self, lap: Int) -> List<Exchange> {
+fn Race.exchanges_on(self, lap: Int) -> List<Exchange> {
   @exchanges.filter(exchange => exchange.said.lap == lap)
 }
 

@@ -1,7 +1,7 @@
 // What the player is shown during the race.
 import unicode/wrapping
 import ./dialogue
-import ./hare { doubts_to_be_sure }
+import ./hare { Doubt, doubts_to_be_sure }
 import ./itinerary { Question }
 import ./race { Ending, Exchange, Race }
 import ./talk { Answer, Style }
@@ -144,7 +144,7 @@ pub fn Page.burrow(edit self, race: Race) {
 }
 
 // What the player learns of the twin's lap: her reply, and the doubts that he comes back with.
-pub fn Page.twins_lap(edit self, sent: [Answer], reply: [Answer], exchanges: [Exchange]) {
+pub fn Page.twins_lap(edit self, sent: [Answer], reply: [Answer], doubts: [Doubt]) {
   subjects = sent.map(fact => fact.topic.subject).join(" and ")
   @paragraph(if sent.is_empty() { "You send nothing." } else { "You send word of {subjects}." })
   @add("Far away, a small voice says \"Already here,\" and there's some murmuring.")
@@ -152,7 +152,7 @@ pub fn Page.twins_lap(edit self, sent: [Answer], reply: [Answer], exchanges: [Ex
     @labeled("BURROW: ", "He asked \"{fact.topic.question}\" I said \"{fact.line()}\"")
   }
 
-  for doubt in exchanges.filter_map(exchange => exchange.doubt) {
+  for doubt in doubts {
     @paragraph("The hare's voice carries up the field.")
     @hare_says(dialogue.accusation(doubt))
     @add("That's a doubt.")
