@@ -3,10 +3,17 @@ import ./burrow { Limit, Message, TooManyFacts }
 import ./race { Race }
 import ./screen { Page }
 import ./side_by_side
+import ./talk { Answer }
 import ./typing
 
 pub type Game { pub readonly race: Race, pub readonly is_over: Bool = false }
   claim every method { @race.burrow.limit == old @race.burrow.limit }
+
+  // The race is never swapped for one with another history.
+  claim every method {
+    (old @race.exchanges).is_prefix_of(@race.exchanges)
+      and (old @race.burrow.messages).is_prefix_of(@race.burrow.messages)
+  }
 
 pub fn Game.new(seed: Int, limit: Limit) -> Game {
   claim result.race.burrow.limit == limit
@@ -53,13 +60,16 @@ pub fn Game.respond(edit self, typed: Str) -> Page {
 
   claim if was.turn() is not :over(_) { @is_over == (old @is_over or words == "quit") }
 
-  // A line that's read as an answer, or as facts that fit, is taken as just that.
   spec is_command = words is "quit" | "story" | "help" | "?"
+  claim if is_command or was.turn() is :over(_) { identical(@race, was) }
+
+  // A line that's read as an answer, or as facts that fit, is taken as that and nothing more.
   claim if not is_command
-      and was.turn() is :question(_)
+      and was.turn() is :question(question)
       and typing.parse_style(words) is some(style) {
     @race.exchanges.size == was.exchanges.size + 1
-      and @race.exchanges[was.exchanges.size].said.answer.style == style
+      and @race.exchanges[was.exchanges.size].said.answer == Answer { topic: question.topic, style }
+      and identical(@race.burrow, was.burrow)
   }
 
   claim if not is_command
@@ -67,6 +77,9 @@ pub fn Game.respond(edit self, typed: Str) -> Page {
       and typing.parse_facts(words, was.inventions(was.lap)) is some(facts)
       and facts.size <= was.burrow.limit {
     @race.burrow.messages.get(was.burrow.messages.size) == Message { direction: :to_twin, facts }
+      and @race.exchanges[was.exchanges.size..].all(
+        exchange => exchange.said.end == :bottom and exchange.said.lap == was.lap + 1
+      )
   }
 
   var page = Page.new()

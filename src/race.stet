@@ -116,6 +116,7 @@ pub fn Race.turn(self) -> Turn {
 // Gives the player's answer to the question that's waiting.
 pub fn Race.answer(edit self, style: Style) -> Exchange {
   claim @exchanges == old @exchanges + [result]
+  claim old @turn() == :question(result.question)
   claim result.said.end == :top and result.said.answer.style == style
   claim result.said.lap == @lap and result.reason is none
   claim identical(@twin, old @twin) and identical(@burrow, old @burrow)
