@@ -64,7 +64,8 @@ on each lap from 2 to 9, and every ending.
 - That the burrow offers the lap's three inventions, and that `story` lists what it should.
 - That the two columns at the end have every question, remark, answer, reason and reaction, in order.
   That includes a question that was still waiting when the player quit.
-- That typed lines are read as they were meant, and that the program prints each page whole.
+- That typed lines are read as they were meant, and that the program passes on each line, even a
+  blank one, and prints each page whole.
 - That the game is fair. Over 200 races, a simulated player who sees only the printed page and follows
   its advice wins at least 195, and one who guesses wins at most 5.
 

@@ -24,6 +24,14 @@ test "the end of the input ends the game, and a seed repeats it" with scenarios 
   })
 }
 
+test "a mistyped line isn't taken for the end of the input" with scenarios {
+  slip = each("", " ", "q", "0", "\u{4}")
+  with_game(() => {
+    printed = run_command("--seed 7", input: "{slip}\n3\n").stdout
+    expect printed.count("The hare waits.") == 1 and printed.contains("YOU:  A lawnmower.\n")
+  })
+}
+
 test "the limit that's asked for is the one that's stated, kept and given at the end"
     with scenarios {
   (option, limit) = each(("--limit 1", 1), ("", 2), ("--limit 3", 3))
