@@ -59,7 +59,8 @@ on each lap from 2 to 9, and every ending.
 - That the limit, the habit, the lap, the number of doubts and the ending are printed truly.
 - That the hare prints both quotations and the true reason, for every pair of answers that conflict.
 - That his remarks and the mood that he leaves in are true, and that each hint leads to one answer.
-  Hints, and the sides that answers take, are checked by key words, so new wording needs a reader too.
+  Questions, hints and the sides that answers take are checked by key words, so new wording needs a
+  reader too.
 - That he asks all that was dealt, in order, and that the race ends at three doubts or nine laps.
 - That the burrow offers the lap's three inventions, and that `story` lists what it should.
 - That the two columns at the end have every question, remark, answer, reason and reaction, in order.

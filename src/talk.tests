@@ -33,3 +33,23 @@ test "an answer takes a side only if its words do" {
   answer = Answer { topic: each(Topic.all), style: each(Style.all) }
   expect answer.stance() == stance_in(answer.line())
 }
+
+// The word that a question and its subject have to use, where it isn't the topic's own name.
+fn key_words(topic: Topic) -> (Text, Text) {
+  match topic {
+    :surname => ("name", "name")
+    :breakfast => ("you ate", "breakfast")
+    :birthplace => ("born", "birthplace")
+    :home => ("live", "home")
+    :job => ("work", "job")
+    :age => ("How old", "age")
+    :midnight => ("midnight", "night")
+    else => (topic.name.replace("_", " "), topic.name.replace("_", " "))
+  }
+}
+
+test "each question and each subject is about the topic whose answers it's given" {
+  topic = each(Topic.all)
+  (in_question, in_subject) = key_words(topic)
+  expect topic.question.contains(in_question) and topic.subject.contains(in_subject)
+}
