@@ -8,6 +8,12 @@
   hedgehog, so the player can also contradict themselves.
 - **How is the game won?** The spec doesn't say. The hare drops after nine laps, unless he has caught
   three conflicts by then.
+- **Should a careful player always be able to win?** Here they can't count on it. Lap 5 has a guess on
+  purpose. Lap 7 has another in about 1 race in 25, when a dodge of hers hides the mood that his next
+  remark builds on. With `--limit 1`, a player who follows the advice wins about 1 race in 5. The
+  alternative is a hint for every invention, and fewer checks when the burrow is narrow.
+- **Should `story` list answers of hers that the hare has quoted?** Here it has only the player's own
+  and those from the burrow, though he holds the quoted ones against the player too.
 
 ## Rules that must always hold
 1. My twin knows only what she has heard herself or been sent.
@@ -32,3 +38,4 @@
   repeated. One that the player has contradicted stays, since the hare remembers both.
 - The twin has one of three habits, which the seed chooses.
 - The end of the input is the same as `quit`. Winning, losing and quitting all exit with 0.
+  If the input can't be read, the game stops with an error and exit code 1, and shows no record.

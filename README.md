@@ -19,7 +19,7 @@ game explains all of this when it starts.
     stet build
     tmp/main                       # a new race
     tmp/main --seed 7              # the race above
-    tmp/main --seed 7 --limit 1    # the same race, with a narrower burrow
+    tmp/main --seed 7 --limit 1    # the same race, with a narrower burrow, which is much harder
 
 Answer with a number or a style, as in `2` or `cosy`. At the burrow, type the facts to send, as in
 `1 3`, or `none`. `story` lists your story so far, `help` repeats the rules, and `quit` ends the race.
@@ -41,8 +41,8 @@ These hold on every lap of every race.
   its reply together. The limit is the one from the command line, and never changes. Her reply has
   only what she invented on that lap.
 - A line that's read as an answer, or as facts that fit the burrow, is played as just that. Any other
-  line leaves the race as it was. Only `quit` cuts a race short, and only `none` sends an empty
-  message.
+  line leaves the race as it was. No line but `quit` cuts a race short, and only `none` sends an
+  empty message.
 - No answer or message is changed or lost from the race's history.
 
 The proofs stop short of the printed words. The code that prints her reply is proved to be given just
@@ -67,8 +67,8 @@ on each lap from 2 to 9, and every ending.
   That includes a question that was still waiting when the player quit.
 - That typed lines are read as they were meant, and that the program passes on each line, even a
   blank one, and prints each page whole.
-- That the game is fair. Over 200 races, a simulated player who sees only the printed page and follows
-  its advice wins at least 195, and one who guesses wins at most 5.
+- That the game is fair with the usual limit of 2. Over 200 races, a simulated player who sees only
+  the printed page and follows its advice wins at least 195, and one who guesses wins at most 5.
 
 Indexes and lookups, such as finding the answer that a hint is about, are checked at run time. So is
 the rule that an answer or a message comes only on its turn.

@@ -19,7 +19,7 @@ pub fn Habit.style_for(self, mood: Mood) -> Style {
   }
 }
 
-// A player who spreads three inventions over the three styles always has one that she would match.
+// Each style is her habit in one mood, so unless she dodged, her answer gives away his mood.
 claim every habit: Habit {
   Style.all.all(style => Mood.all.any(mood => habit.style_for(mood) == style))
 }
