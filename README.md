@@ -47,8 +47,8 @@ These hold on every lap of every race.
 
 The proofs stop short of the printed words. The code that prints her reply is proved to be given just
 what the burrow carried, along with the doubts that he shouts up the field. Choosing those doubts, and
-what it prints, are only tested. They also take two tables as
-given: the side that each answer takes, and the style that each habit gives for each mood.
+what it prints, are only tested. The proofs also take two tables as given: the side that each answer
+takes, and the style that each habit gives for each mood.
 
 ## What's only tested
 
