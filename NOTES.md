@@ -1,17 +1,6 @@
 # Notes
 
 ## Open questions about the spec
-- **Does the burrow run both ways?** The spec has the player sharing and inferring. Here the twin
-  may reply, but only with the room that the player's message left, so the limit covers both.
-- **What "really conflicts"?** Here it's two different answers to one question, or two answers that
-  take opposite sides on one matter, such as whether the hedgehog can swim. Both ends count as one
-  hedgehog, so the player can also contradict themselves.
-- **How is the game won?** The spec doesn't say. The hare drops after nine laps, unless he has caught
-  three conflicts by then.
-- **Should a careful player always be able to win?** Here they can't count on it. Lap 5 has a guess on
-  purpose. Lap 7 has another in about 1 race in 25, when a dodge of hers hides the mood that his next
-  remark builds on. With `--limit 1`, a player who follows the advice wins about 1 race in 5. The
-  alternative is a hint for every invention, and fewer checks when the burrow is narrow.
 - **Should `story` list answers of hers that the hare has quoted?** Here it has only the player's own
   and those from the burrow, though he holds the quoted ones against the player too.
 
@@ -25,11 +14,18 @@
 
 ## Other rules that a player would notice
 - A lap is one length of the field. Odd laps end with the player, and even laps with the twin.
+- Three doubts lose the race, and lasting nine laps wins it.
+- A conflict is two different answers to one question, or two answers that take opposite sides of one
+  matter, such as whether the hedgehog can swim. Both ends count as one hedgehog, so the player can
+  also contradict themselves.
 - An answer raises at most one doubt, and he quotes the latest answer that it conflicts with.
 - When he objects at the twin's end, she learns the answer that he quotes, and the player hears him.
 - On laps 1 and 3 he yawns at one answer, and never checks it. What it lets slip still counts.
+- A careful player needn't always win, and `--limit 1` is meant to be hard.
 - On lap 5 he makes no remark about one of the twin's inventions, so it's a guess unless the burrow
-  had room for her to send it.
+  had room for her to send it. Lap 7 has another guess in about 1 race in 25, when a dodge of hers
+  hides the mood that his next remark builds on.
+- The twin's reply shares the limit with the player's message, so it has only the room that's left.
 - Only the three inventions of the current lap can be sent. Unused room isn't saved for later.
 - At the burrow, a blank line, a repeated number or a `0` is refused, and isn't taken as a choice.
   Numbers may have commas between them, or nothing, so `13` sends the first and the third.
