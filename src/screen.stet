@@ -159,8 +159,23 @@ pub fn Page.twins_lap(edit self, sent: [Answer], reply: [Answer], doubts: [Doubt
   }
 }
 
+// Whether the player gave this answer, was sent it, or has heard the hare quote it.
+spec fn reached_player(race: Race, fact: Answer) -> Bool {
+  race.exchanges.any(exchange => exchange.said.end == :top and exchange.said.answer == fact)
+    or race.burrow.messages.any(
+      message => message.direction == :from_twin and message.facts.has(fact)
+    )
+    or race.hare.doubts.any(doubt => doubt.earlier.answer == fact or doubt.later.answer == fact)
+}
+
 // Reminds the player of their own answers and of what went through the burrow, and of nothing else.
 pub fn Page.story(edit self, race: Race) {
+  // It gives nothing away, and it leaves nothing out.
+  claim before Page.story_item(_, _, fact) { reached_player(race, fact) }
+  claim every fact: Answer {
+    if reached_player(race, fact) { Page.story_item(fact: fact) called }
+  }
+
   @paragraph("Your story so far:")
   own = race.exchanges.filter(exchange => exchange.said.end == :top)
   for exchange in own {

@@ -180,7 +180,7 @@ test "the rules give the habit that she has, with the explanation that fits it" 
   expect told.size == 3
 }
 
-test "the story has the player's answers and her replies, and nothing else that she said" {
+test "the story has the player's answers, then her replies, then what he quoted, and no more" {
   played = sample(each(0..sample_count))
   var sent = List<Answer>()
   for step in played.steps.filter(step => step.game.race.turn() is not :over(_)) {
@@ -208,25 +208,37 @@ test "the story has the player's answers and her replies, and nothing else that 
       }
     }
 
+    quotations = race.exchanges
+      .filter_map(exchange => exchange.doubt)
+      .flat_map(doubt => [doubt.earlier, doubt.later])
+    for said in quotations.filter(said => said.end == :bottom) {
+      item = "About {said.answer.topic.subject}: {said.answer.line()}"
+      if not story.contains(item) { story += " quoted {item}" }
+    }
+
     var game = copy step.game
     expect flowing(game.respond("story").lines) == "{story} {prompt_after(step)}"
   }
 }
 
-test "the story has each answer that the player gave or was sent, just once" {
+// This goes by the printed pages alone. They show an answer as said by putting it after "YOU:" or
+// in quotes, whoever is speaking, and a menu does neither.
+test "the story has each answer that a page has shown as said, just once, and no other" {
   answers = Topic.all.flat_map(topic => Style.all.map(style => Answer { topic, style }))
   var told = List<Answer>()
   for step in sample(each(0..sample_count)).steps {
     if step.game.race.turn() is :over(_) { break }
     page = flowing(step.page.lines)
     told += answers.filter(
-      answer => page.contains("YOU: {answer.line()}") or page.contains("I said \"{answer.line()}\"")
+      answer => page.contains("YOU: {answer.line()}") or page.contains("\"{answer.line()}\"")
     )
 
     var game = copy step.game
-    story = flowing(game.respond("story").lines)
-    for answer in told {
-      expect story.count("About {answer.topic.subject}: {answer.line()}") == 1
+    story = flowing(game.respond("story").lines).trim_suffix(prompt_after(step))
+    for answer in answers {
+      times = if told.has(answer) { 1 } else { 0 }
+      expect story.count(answer.line()) == times
+      expect story.count("About {answer.topic.subject}: {answer.line()}") == times
     }
   }
 }
