@@ -1,8 +1,7 @@
 # Notes
 
 ## Open questions about the spec
-- **Should `story` list answers of hers that the hare has quoted?** Here it has only the player's own
-  and those from the burrow, though he holds the quoted ones against the player too.
+None.
 
 ## Rules that must always hold
 1. My twin knows only what she has heard herself or been sent.
@@ -11,6 +10,8 @@
 4. My twin keeps to the habits that I was told, and the hare's remarks about her are true.
 5. At the end I see both conversations side by side, with nothing that was asked or answered left out.
 6. A line that I mistype costs me nothing.
+7. Every answer that has been shown to me as said by either of us is in my story, just once.
+8. My story never gives away an answer of hers that I haven't been sent or had quoted to me.
 
 ## Other rules that a player would notice
 - A lap is one length of the field. Odd laps end with the player, and even laps with the twin.
@@ -30,8 +31,10 @@
 - At the burrow, a blank line, a repeated number or a `0` is refused, and isn't taken as a choice.
   Numbers may have commas between them, or nothing, so `13` sends the first and the third.
 - `quit` has no short form, since `q` is the key below `1`.
-- `story` lists each of the player's answers, and each fact from Bramble that the player hasn't
-  repeated. One that the player has contradicted stays, since the hare remembers both.
+- `story` lists the player's answers, then the facts that Bramble sent, and then, as `quoted`, her
+  answers that the hare has quoted in a doubt at either end, in the order that he first quoted them.
+  An answer is listed only in the first of those groups that it belongs to. One that the player has
+  contradicted stays, since the hare remembers both. A hint or a remark about his mood is no quotation.
 - The twin has one of three habits, which the seed chooses.
 - The end of the input is the same as `quit`. Winning, losing and quitting all exit with 0.
   If the input can't be read, the game stops with an error and exit code 1, and shows no record.

@@ -22,7 +22,8 @@ game explains all of this when it starts.
     tmp/main --seed 7 --limit 1    # the same race, with a narrower burrow, which is much harder
 
 Answer with a number or a style, as in `2` or `cosy`. At the burrow, type the facts to send, as in
-`1 3`, or `none`. `story` lists your story so far, `help` repeats the rules, and `quit` ends the race.
+`1 3`, or `none`. `story` lists your answers so far, and those of Bramble's that she has sent or the
+hare has quoted. `help` repeats the rules, and `quit` ends the race.
 
 ## What's proved
 
@@ -44,6 +45,8 @@ These hold on every lap of every race.
   line leaves the race as it was. No line but `quit` cuts a race short, and only `none` sends an
   empty message.
 - No answer or message is changed or lost from the race's history.
+- The answers that are picked for `story` are those that the player gave, those that she sent and
+  those in the hare's doubts. None of them is left out, and no other is picked.
 
 The proofs stop short of the printed words. The code that prints her reply is proved to be given just
 what the burrow carried, along with the doubts that he shouts up the field. Choosing those doubts, and
@@ -62,7 +65,9 @@ on each lap from 2 to 9, and every ending.
   Questions, hints and the sides that answers take are checked by key words, so new wording needs a
   reader too.
 - That he asks all that was dealt, in order, and that the race ends at three doubts or nine laps.
-- That the burrow offers the lap's three inventions, and that `story` lists what it should.
+- That the burrow offers the lap's three inventions.
+- That `story` prints each answer that a page has shown as said, just once, and no other, with the
+  right labels and in the right order.
 - That the two columns at the end have every question, remark, answer, reason and reaction, in order.
   That includes a question that was still waiting when the player quit.
 - That typed lines are read as they were meant, and that the program passes on each line, even a

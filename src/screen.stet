@@ -168,7 +168,7 @@ spec fn reached_player(race: Race, fact: Answer) -> Bool {
     or race.hare.doubts.any(doubt => doubt.earlier.answer == fact or doubt.later.answer == fact)
 }
 
-// Reminds the player of their own answers and of what went through the burrow, and of nothing else.
+// Reminds the player of their own answers, then her replies, then what the hare has quoted.
 pub fn Page.story(edit self, race: Race) {
   // It gives nothing away, and it leaves nothing out.
   claim before Page.story_item(_, _, fact) { reached_player(race, fact) }
@@ -178,7 +178,9 @@ pub fn Page.story(edit self, race: Race) {
 
   @paragraph("Your story so far:")
   own = race.exchanges.filter(exchange => exchange.said.end == :top)
-  for exchange in own {
+  for at, exchange in own {
+    invariant every done in own[..at] { Page.story_item(fact: done.said.answer) called }
+
     fact = exchange.said.answer
     was_sent = race.burrow.carried(:to_twin).has(fact)
     label = if exchange.question.is_check {
@@ -192,8 +194,25 @@ pub fn Page.story(edit self, race: Race) {
     @story_item(label, fact)
   }
 
-  for fact in race.burrow.carried(:from_twin) {
-    if not own.any(exchange => exchange.said.answer == fact) { @story_item("from her", fact) }
+  var listed = own.map(exchange => exchange.said.answer)
+  @new_story_items("from her", race.burrow.carried(:from_twin), edit listed)
+  quoted = race.hare.doubts.flat_map(doubt => [doubt.earlier.answer, doubt.later.answer])
+  @new_story_items("quoted", quoted, edit listed)
+}
+
+// Lists those of the facts that aren't listed yet.
+fn Page.new_story_items(edit self, label: Str, facts: [Answer], edit listed: List<Answer>) {
+  claim before Page.story_item(_, _, fact) { facts.has(fact) }
+  claim every fact: Answer {
+    listed.has(fact) == ((old listed).has(fact) or facts.has(fact))
+  }
+
+  claim every fact in facts { (old listed).has(fact) or Page.story_item(fact: fact) called }
+
+  for fact in facts {
+    if listed.has(fact) { continue }
+    @story_item(label, fact)
+    listed.push(fact)
   }
 }
 
