@@ -35,6 +35,7 @@ None.
   answers that the hare has quoted in a doubt at either end, in the order that he first quoted them.
   An answer is listed only in the first of those groups that it belongs to. One that the player has
   contradicted stays, since the hare remembers both. A hint or a remark about his mood is no quotation.
+- Once the race is won or lost, any line brings the two conversations, even `story` or `help`.
 - The twin has one of three habits, which the seed chooses.
 - The end of the input is the same as `quit`. Winning, losing and quitting all exit with 0.
   If the input can't be read, the game stops with an error and exit code 1, and shows no record.
