@@ -12,14 +12,22 @@ None.
 6. A line that I mistype costs me nothing.
 7. Every answer that has been shown to me as said by either of us is in my story, just once.
 8. My story never gives away an answer of hers that I haven't been sent or had quoted to me.
+9. He drops a doubt only when we have both really given the same excuse for its question or matter,
+   and the count that I'm shown is always true.
+10. Bramble's excuse never depends on mine, unless I sent it.
+11. If I never bluff, each seed's race has the same questions, answers, doubts and ending as it had
+    before there was bluffing.
 
 ## Other rules that a player would notice
 - A lap is one length of the field. Odd laps end with the player, and even laps with the twin.
-- Three doubts lose the race, and lasting nine laps wins it.
+- Three standing doubts lose the race at once, and lasting nine laps wins it. A doubt that he has
+  dropped doesn't count, there or in a lap's heading or in his last words.
 - A conflict is two different answers to one question, or two answers that take opposite sides of one
   matter, such as whether the hedgehog can swim. Both ends count as one hedgehog, so the player can
-  also contradict themselves.
-- An answer raises at most one doubt, and he quotes the latest answer that it conflicts with.
+  also contradict themselves. An excuse takes no side, and conflicts only with a different excuse for
+  the same thing.
+- An answer raises at most one doubt, and he quotes the latest answer that it conflicts with, passing
+  over any that only takes the other side of an explained matter.
 - When he objects at the twin's end, she learns the answer that he quotes, and the player hears him.
 - On laps 1 and 3 he yawns at one answer, and never checks it. What it lets slip still counts.
 - A careful player needn't always win, and `--limit 1` is meant to be hard.
@@ -27,7 +35,9 @@ None.
   had room for her to send it. Lap 7 has another guess in about 1 race in 25, when a dodge of hers
   hides the mood that his next remark builds on.
 - The twin's reply shares the limit with the player's message, so it has only the room that's left.
-- Only the three inventions of the current lap can be sent. Unused room isn't saved for later.
+- Only the three inventions of the current lap can be sent, and its excuse, which is number 4 and
+  takes room like any other fact. Unused room isn't saved for later. She never sends an excuse back.
+- Three or more sent facts read "your coach, your spines and your friend".
 - At the burrow, a blank line, a repeated number or a `0` is refused, and isn't taken as a choice.
   Numbers may have commas between them, or nothing, so `13` sends the first and the third.
 - `quit` has no short form, since `q` is the key below `1`.
@@ -35,7 +45,28 @@ None.
   answers that the hare has quoted in a doubt at either end, in the order that he first quoted them.
   An answer is listed only in the first of those groups that it belongs to. One that the player has
   contradicted stays, since the hare remembers both. A hint or a remark about his mood is no quotation.
+  Excuses are listed in the same way, each with what it's for, and the player's is `sent` or
+  `not sent`. A dropped doubt's answers stay listed.
 - Once the race is won or lost, any line brings the two conversations, even `story` or `help`.
+- `bluff`, at any of his questions, takes on the latest standing doubt, from either end. It shows the
+  doubt's two answers and three excuses, which are chosen as answers are. Nothing is said until one is
+  chosen, and `none` backs out. Either way he then returns to the waiting question. Any other line but
+  `quit` brings the excuses again.
+- `bluff` is refused at no cost once a bluff has failed, on lap 9, at the burrow, after one bluff on
+  the same lap, and when no doubt stands. If several of those apply, the first is the reason given.
+  Whenever it's allowed, one line with the question says so.
+- A doubt is about a question if both answers are to that question, and otherwise about the matter that
+  they disagree on. Each question and matter has three excuses, which must fit any such pair of answers.
+- On the lap after a bluff, he checks the player's inventions, then asks the twin to explain the same
+  doubt, in the mood that he left in, and then asks his new questions. He quotes both of the doubt's
+  answers, so she has heard them. She gives the excuse that she was sent, or else follows her habit.
+- If the excuses agree, he drops every doubt about that question or matter, even one raised since the
+  bluff, and the player hears him say so and how many are left at that moment. He never again doubts
+  answers just for taking opposite sides of that matter, though the twin still avoids them. Explaining
+  a question doesn't explain a matter, or the other way round.
+- If the excuses differ, the bluff has failed. The doubt stands, and he has another over the excuses.
+- In the final record, the two excuses face each other in a row after that lap's inventions, whenever
+  in the lap the player bluffed. A dropped doubt is still shown where he raised it.
 - The twin has one of three habits, which the seed chooses.
 - The end of the input is the same as `quit`. Winning, losing and quitting all exit with 0.
   If the input can't be read, the game stops with an error and exit code 1, and shows no record.
