@@ -42,8 +42,12 @@ test "the limit that's asked for is the one that's stated, kept and given at the
     expect printed.contains("send her up to {limit} fact")
     expect printed.contains("It carries {limit} fact")
     expect printed.count("so nothing was sent. Choose no more than {limit}.") == 3 - limit
-    subjects = ["your coach", "your spines", "your friend"].first_items(limit).join(" and ")
-    expect printed.contains("You send word of {subjects}.")
+    subjects = [
+      "your coach",
+      "your coach and your spines",
+      "your coach, your spines and your friend",
+    ]
+    expect printed.contains("You send word of {subjects[limit - 1]}.")
     expect printed.ends_with("To run this race again: --seed 7 --limit {limit}\n")
   })
 }

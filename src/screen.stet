@@ -44,6 +44,12 @@ fn Page.menu_item(edit self, number: Int, answer: Answer) {
 
 fn facts(count: Int) -> Text { count.with_noun("fact", "facts") }
 
+// As in "a", "a and b" or "a, b and c".
+fn in_a_list(items: [Str]) -> Text {
+  if items.size <= 2 { return items.join(" and ") }
+  "{items[..items.size - 1].join(", ")} and {items[items.size - 1]}"
+}
+
 table explanation(habit: Habit) -> Str {
   :obliging => "She won't be outdone, she mothers the tired, and she takes a sharp word to heart."
   :contrary => "She spoils his fun, she rubs it in, and she kills a temper with kindness."
@@ -145,7 +151,7 @@ pub fn Page.burrow(edit self, race: Race) {
 
 // What the player learns of the twin's lap: her reply, and the doubts that he comes back with.
 pub fn Page.twins_lap(edit self, sent: [Answer], reply: [Answer], doubts: [Doubt]) {
-  subjects = sent.map(fact => fact.topic.subject).join(" and ")
+  subjects = in_a_list(sent.map(fact => fact.topic.subject))
   @paragraph(if sent.is_empty() { "You send nothing." } else { "You send word of {subjects}." })
   @add("Far away, a small voice says \"Already here,\" and there's some murmuring.")
   for fact in reply {

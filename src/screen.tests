@@ -14,7 +14,15 @@ fn spoken_habit(twin: Twin) -> Text {
 fn news_of_her_lap(step: Step, limit: Int) -> Text {
   race = step.game.race
   hers = race.exchanges[step.before.exchanges.size..]
-  subjects = step.sent.map(fact => fact.topic.subject).join(" and ")
+  var subjects: Text = ""
+  for at, fact in step.sent {
+    if at > 0 {
+      subjects += if at == step.sent.size - 1 { " and " } else { ", " }
+    }
+
+    subjects += fact.topic.subject
+  }
+
   var news: Text = if step.sent.is_empty() {
     "You send nothing."
   } else {
