@@ -39,6 +39,9 @@ pub table Matter | yes: Str             | no: Str {
   travel         | "you've been abroad" | "you've never been abroad"
 }
 
+// What a doubt is about, and so what an excuse is for.
+pub type Issue = question(Topic) | matter(Matter)
+
 pub type Stance = yes(Matter) | no(Matter)
 
 pub fn Answer.line(self) -> Str { repertoire.entry(self).line }
