@@ -1,7 +1,7 @@
 const facts: List<Answer> = [
-  Answer { topic: :age, style: :grand },
-  Answer { topic: :job, style: :cosy },
-  Answer { topic: :home, style: :gloomy },
+  Answer { topic: :chat(:age), style: :grand },
+  Answer { topic: :chat(:job), style: :cosy },
+  Answer { topic: :chat(:home), style: :gloomy },
 ]
 
 test "a message over the limit is refused, and one at the limit goes through" {

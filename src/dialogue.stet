@@ -2,7 +2,6 @@
 import ./hare { Doubt, Remembered }
 import ./itinerary { Question }
 import ./race { Exchange, Race }
-import ./repertoire
 import ./talk { Answer }
 
 const check_openings: List<Text> = [
@@ -24,17 +23,18 @@ const agreements: List<Text> = [
 ]
 
 pub fn asking(question: Question) -> Text {
-  if not question.is_check { return question.topic.question }
-  "{check_openings[Int(question.topic) % check_openings.size]} {question.topic.question}"
+  if not question.is_check { return question.topic.question() }
+  :chat(chat) = question.topic else panic("he only checks small talk")
+  "{check_openings[Int(chat) % check_openings.size]} {question.topic.question()}"
 }
 
 // What he lets slip about the twin's answer to this question, before he asks it again.
 pub fn remark(race: Race, question: Question) -> Text? {
-  subject = question.topic.subject
+  subject = question.topic.subject()
   match try question.remark {
     :hint => {
       hers = race.exchange_about(question.topic, :bottom) else panic("she answered a lap ago")
-      "I keep thinking about {subject}. {repertoire.entry(hers.said.answer).hint}"
+      "I keep thinking about {subject}. {hers.said.answer.hint()}"
     }
     :was(mood) => "Forgive me for being so {mood.name} when I asked about {subject}."
     :was_not(mood) => "Say what you like, I wasn't {mood.name} when I asked about {subject}."
@@ -43,7 +43,7 @@ pub fn remark(race: Race, question: Question) -> Text? {
 
 pub fn reaction(race: Race, exchange: Exchange) -> Text {
   if exchange.doubt is some(doubt) { return accusation(doubt) }
-  if not exchange.question.is_check { return repertoire.entry(exchange.said.answer).retort }
+  if not exchange.question.is_check { return exchange.said.answer.retort() }
 
   // He takes his ways of agreeing in turn, so that he doesn't repeat himself too soon.
   agreed = race.exchanges.filter(past => past.question.is_check and past.doubt is none)
@@ -57,7 +57,7 @@ pub fn accusation(doubt: Doubt) -> Text {
 }
 
 fn quotation(said: Remembered) -> Text {
-  "On lap {said.lap}, about {said.answer.topic.subject}, you said \"{said.answer.line()}\""
+  "On lap {said.lap}, about {said.answer.topic.subject()}, you said \"{said.answer.line()}\""
 }
 
 fn objection(earlier: Answer, later: Answer) -> Text {

@@ -1,5 +1,5 @@
-import ./playthrough { sample, sample_count }
-import ./talk { Stance, Style, Topic, conflict }
+import ./playthrough { all_answers, sample, sample_count }
+import ./talk { Stance, conflict }
 
 fn doubt_over(earlier: Answer, later: Answer) -> Doubt {
   Doubt {
@@ -10,8 +10,8 @@ fn doubt_over(earlier: Answer, later: Answer) -> Doubt {
 
 test "he says why answers on two topics conflict" {
   doubt = doubt_over(
-    Answer { topic: :best_day, style: :grand },
-    Answer { topic: :midnight, style: :gloomy },
+    Answer { topic: :chat(:best_day), style: :grand },
+    Answer { topic: :chat(:midnight), style: :gloomy },
   )
   expect accusation(doubt)
     == "Hold on. On lap 1, about your best day, you said "
@@ -38,7 +38,7 @@ table in_words(stance: Stance) -> Str {
 fn side_taken(answer: Answer) -> Str { in_words(answer.stance() else panic("it takes no side")) }
 
 test "he quotes both answers in full and gives the true reason, for every pair that conflicts" {
-  answers = Topic.all.flat_map(topic => Style.all.map(style => Answer { topic, style }))
+  answers = all_answers()
   for earlier in answers {
     for later in answers.filter(other => conflict(earlier, other)) {
       why: Text = if earlier.topic == later.topic {
@@ -48,8 +48,8 @@ test "he quotes both answers in full and gives the true reason, for every pair t
       }
 
       expect accusation(doubt_over(earlier, later))
-        == "Hold on. On lap 1, about {earlier.topic.subject}, you said \"{earlier.line()}\" "
-          + "On lap 4, about {later.topic.subject}, you said \"{later.line()}\" {why}"
+        == "Hold on. On lap 1, about {earlier.topic.subject()}, you said \"{earlier.line()}\" "
+          + "On lap 4, about {later.topic.subject()}, you said \"{later.line()}\" {why}"
     }
   }
 }
@@ -63,7 +63,7 @@ test "his first remarks are about what the twin really said, and the mood that h
 
   [.., hinted, moody] = race.exchanges else panic("she has answered")
   [first, second, ..] = race.laps[2].questions else panic("he checks two answers")
-  expect remark(race, first)?.ends_with(repertoire.entry(hinted.said.answer).hint) == true
+  expect remark(race, first)?.ends_with(hinted.said.answer.hint()) == true
   expect remark(race, second)?.contains("so {moody.question.mood.name} when") == true
 }
 
@@ -74,12 +74,12 @@ test "he objects only over a doubt, and agrees only when both ends gave the same
     if exchange.doubt is some(doubt) {
       expect words == accusation(doubt)
       for said in [doubt.earlier, exchange.said] {
-        expect words.contains("On lap {said.lap}, about {said.answer.topic.subject}, you said")
+        expect words.contains("On lap {said.lap}, about {said.answer.topic.subject()}, you said")
       }
     } else if race.exchanges[..at].any(past => past.said.answer == exchange.said.answer) {
       expect agreements.has(words)
     } else {
-      expect words == repertoire.entry(exchange.said.answer).retort
+      expect words == exchange.said.answer.retort()
     }
   }
 }

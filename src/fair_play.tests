@@ -1,13 +1,9 @@
 // Is the game fair? These players see only the printed page, and type lines as a person would.
 import random
 import ./game { Game }
-import ./repertoire
+import ./playthrough { all_answers, chat_topics }
 import ./talk { Answer, Style, Topic, conflict }
 import ./twin { Mood }
-
-fn all_answers() -> List<Answer> {
-  Topic.all.flat_map(topic => Style.all.map(style => Answer { topic, style }))
-}
 
 // Follows the advice in the rules. It understands every hint, and never forgets.
 type Attentive {
@@ -39,7 +35,7 @@ fn Attentive.type_line(edit self, lines: [Text]) -> Text {
 
   if @page.contains("Send which?") { return @choose_facts() }
 
-  topic = Topic.all.first_where(topic => @page.contains("{topic.question} 1 grand"))
+  topic = chat_topics().first_where(topic => @page.contains("{topic.question()} 1 grand"))
     else panic("no question on the page")
   style = if @page.contains("Invent something.") { @invent(topic) } else { @work_out(topic) }
   @story.push_unique(Answer { topic, style })
@@ -75,8 +71,7 @@ fn Attentive.choose_facts(edit self) -> Text {
 }
 
 fn Attentive.work_out(edit self, topic: Topic) -> Style {
-  hinted =
-    Style.all.first_where(style => @page.contains(repertoire.entry(Answer { topic, style }).hint))
+  hinted = Style.all.first_where(style => @page.contains(Answer { topic, style }.hint()))
   possible =
     Mood.all.filter(mood => mood != @mood and not @page.contains("I wasn't {mood.name} when"))
   @mood = possible.first_where(

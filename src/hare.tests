@@ -1,10 +1,10 @@
-import ./talk { Style, Topic }
+import ./talk { SmallTalk, Style }
 
-fn said(lap: Int, topic: Topic, style: Style) -> Remembered {
+fn said(lap: Int, chat: SmallTalk, style: Style) -> Remembered {
   Remembered {
     lap,
     end: if lap % 2 == 1 { :top } else { :bottom },
-    answer: Answer { topic, style },
+    answer: Answer { topic: :chat(chat), style },
   }
 }
 
@@ -35,7 +35,12 @@ test "he quotes the latest answer that conflicts, and has just one doubt" {
 
 test "one slip is counted once, however often it's repeated" {
   var hare = Hare.new()
-  for (lap, topic) in [(1, Topic.holiday), (1, Topic.fear), (2, Topic.holiday), (2, Topic.fear)] {
+  for (lap, topic) in [
+    (1, SmallTalk.holiday),
+    (1, SmallTalk.fear),
+    (2, SmallTalk.holiday),
+    (2, SmallTalk.fear),
+  ] {
     _ = hare.listen(said(lap, topic, :cosy))
   }
 
@@ -44,7 +49,7 @@ test "one slip is counted once, however often it's repeated" {
 
 test "the third doubt makes him sure" {
   var hare = Hare.new()
-  for topic in [Topic.age, Topic.motto, Topic.friend] {
+  for topic in [SmallTalk.age, SmallTalk.motto, SmallTalk.friend] {
     _ = hare.listen(said(1, topic, :grand))
     expect not hare.is_sure()
     _ = hare.listen(said(2, topic, :gloomy))

@@ -2,7 +2,7 @@
 // that the player says can reach the twin through his questions.
 import random { Rng }
 import ./hare { End }
-import ./talk { Topic }
+import ./talk { SmallTalk, Topic }
 import ./twin { Mood }
 
 const topics_for_player = 3
@@ -34,7 +34,7 @@ table Round | has_dull_topic: Bool | first_clue: Clue | second_clue: Clue {
 }
 
 pub fn deal(edit rng: Rng) -> List<Lap> {
-  var deck = copy Topic.all[..]
+  var deck = copy SmallTalk.all[..]
   rng.shuffle(edit deck)
 
   var laps = List<Lap>(), checks_for_player = List<Question>()
@@ -68,7 +68,9 @@ pub fn deal(edit rng: Rng) -> List<Lap> {
   laps
 }
 
-fn draw(edit deck: List<Topic>) -> Topic { deck.pop() else panic("the rounds need more topics") }
+fn draw(edit deck: List<SmallTalk>) -> Topic {
+  :chat(deck.pop() else panic("the rounds need more topics"))
+}
 
 // Returns the two other moods: the one that he changes to, and the one that he doesn't.
 fn swing(from: Mood, edit rng: Rng) -> (Mood, Mood) {

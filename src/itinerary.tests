@@ -11,8 +11,8 @@ test "nine laps go from end to end, starting and finishing with the player" (see
 
 test "every topic is new exactly once" (seed: Int) {
   questions = dealt(seed).flat_map(lap => lap.questions)
-  for topic in Topic.all {
-    expect questions.count(question => question.topic == topic and not question.is_check) == 1
+  for chat in SmallTalk.all {
+    expect questions.count(question => question.topic == :chat(chat) and not question.is_check) == 1
   }
 }
 

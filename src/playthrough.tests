@@ -6,7 +6,7 @@ import ./game { Game }
 import ./itinerary { Question }
 import ./race { Race }
 import ./screen { Page }
-import ./talk { Answer, Style, conflict }
+import ./talk { Answer, Issue, Matter, SmallTalk, Style, Topic, conflict }
 
 pub const sample_count = 80
 
@@ -17,6 +17,18 @@ pub data Playthrough { limit: Limit, opening: Page, steps: List<Step>, race: Rac
 
 // The lines as one, so that a test needn't know where they wrap.
 pub fn flowing(lines: [Text]) -> Text { lines.join(" ").words().list().join(" ") }
+
+pub fn chat_topics() -> List<Topic> { SmallTalk.all.map(chat => Topic.chat(chat)) }
+
+pub fn all_issues() -> List<Issue> {
+  SmallTalk.all.map(chat => Issue.question(chat)) + Matter.all.map(matter => Issue.matter(matter))
+}
+
+// Every answer that there is, with the excuses.
+pub fn all_answers() -> List<Answer> {
+  topics = chat_topics() + all_issues().map(issue => Topic.excuse(issue))
+  topics.flat_map(topic => Style.all.map(style => Answer { topic, style }))
+}
 
 pub fn sample(seed: Int) -> Playthrough {
   limit: Limit = [1, 2, 2, 3, 5][seed % 5]

@@ -1,5 +1,5 @@
 // Everything that a hedgehog can say about itself, and what the hare makes of it.
-import ./talk { Answer, Stance }
+import ./talk { SmallTalk, Stance, Style }
 
 pub data Entry {
   line: Str,
@@ -11,8 +11,8 @@ pub data Entry {
   hint: Str,
 }
 
-pub fn entry(answer: Answer) -> Entry {
-  match (answer.topic, answer.style) {
+pub fn entry(chat: SmallTalk, style: Style) -> Entry {
+  match (chat, style) {
     (:surname, :grand) => Entry {
       line: "Sir Peregrine Quill, the Unovertaken.",
       retort: "I shall not be calling you that.",

@@ -1,7 +1,5 @@
-import ./talk { Style, Topic }
-
 fn all_entries() -> List<Entry> {
-  Topic.all.flat_map(topic => Style.all.map(style => entry(Answer { topic, style })))
+  SmallTalk.all.flat_map(topic => Style.all.map(style => entry(topic, style)))
 }
 
 fn none_is_part_of_another(texts: [Str]) -> Bool {
@@ -12,8 +10,8 @@ test "no two answers, hints, questions or subjects can be taken for each other" 
   entries = all_entries()
   expect none_is_part_of_another(entries.map(each_entry => each_entry.line))
   expect none_is_part_of_another(entries.map(each_entry => each_entry.hint))
-  expect none_is_part_of_another(Topic.all.map(topic => topic.question))
-  expect none_is_part_of_another(Topic.all.map(topic => topic.subject))
+  expect none_is_part_of_another(SmallTalk.all.map(topic => topic.question))
+  expect none_is_part_of_another(SmallTalk.all.map(topic => topic.subject))
 }
 
 // How a reader gets from a hint to its answer: a word of the hint, and the word that it recalls.
@@ -81,10 +79,9 @@ const associations: List<(Text, Text)> = [
 ]
 
 test "a hint leads to its own answer, and to neither of the others on the menu" {
-  answer = Answer { topic: each(Topic.all), style: each(Style.all) }
-  recalled = associations.filter(((cue, _)) => entry(answer).hint.contains(cue))
-  fitting = Style.all.filter(
-    style => recalled.any(((_, word)) => entry(Answer { ..answer, style }).line.contains(word))
-  )
-  expect fitting == [answer.style]
+  (topic, hinted) = (each(SmallTalk.all), each(Style.all))
+  recalled = associations.filter(((cue, _)) => entry(topic, hinted).hint.contains(cue))
+  fitting =
+    Style.all.filter(style => recalled.any(((_, word)) => entry(topic, style).line.contains(word)))
+  expect fitting == [hinted]
 }

@@ -45,7 +45,7 @@ fn Page.menu_item(edit self, number: Int, answer: Answer) {
 fn facts(count: Int) -> Text { count.with_noun("fact", "facts") }
 
 // As in "a", "a and b" or "a, b and c".
-fn in_a_list(items: [Str]) -> Text {
+fn in_a_list(items: [Text]) -> Text {
   if items.size <= 2 { return items.join(" and ") }
   "{items[..items.size - 1].join(", ")} and {items[items.size - 1]}"
 }
@@ -151,11 +151,11 @@ pub fn Page.burrow(edit self, race: Race) {
 
 // What the player learns of the twin's lap: her reply, and the doubts that he comes back with.
 pub fn Page.twins_lap(edit self, sent: [Answer], reply: [Answer], doubts: [Doubt]) {
-  subjects = in_a_list(sent.map(fact => fact.topic.subject))
+  subjects = in_a_list(sent.map(fact => fact.topic.subject()))
   @paragraph(if sent.is_empty() { "You send nothing." } else { "You send word of {subjects}." })
   @add("Far away, a small voice says \"Already here,\" and there's some murmuring.")
   for fact in reply {
-    @labeled("BURROW: ", "He asked \"{fact.topic.question}\" I said \"{fact.line()}\"")
+    @labeled("BURROW: ", "He asked \"{fact.topic.question()}\" I said \"{fact.line()}\"")
   }
 
   for doubt in doubts {
@@ -223,7 +223,7 @@ fn Page.new_story_items(edit self, label: Str, facts: [Answer], edit listed: Lis
 }
 
 fn Page.story_item(edit self, label: Str, fact: Answer) {
-  @labeled("  {label.pad_end(10)}", "About {fact.topic.subject}: {fact.line()}")
+  @labeled("  {label.pad_end(10)}", "About {fact.topic.subject()}: {fact.line()}")
 }
 
 pub fn Page.ending(edit self, ending: Ending, doubts: Int) {

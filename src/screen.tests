@@ -1,12 +1,12 @@
 // These tests set each page of the sample games beside what really happened in the race.
-import ./playthrough { Step, flowing, sample, sample_count }
-import ./repertoire
-import ./talk { Topic }
+import ./playthrough { Step, all_answers, flowing, sample, sample_count }
 import ./twin { Twin }
 
 fn spoken_habit(twin: Twin) -> Text {
   Mood.all
-    .map(mood => "{Twin.new(twin.habit).reply(:age, mood).answer.style.name} if he's {mood.name}")
+    .map(
+      mood => "{Twin.new(twin.habit).reply(:chat(:age), mood).answer.style.name} if he's {mood.name}"
+    )
     .join(", ")
 }
 
@@ -20,7 +20,7 @@ fn news_of_her_lap(step: Step, limit: Int) -> Text {
       subjects += if at == step.sent.size - 1 { " and " } else { ", " }
     }
 
-    subjects += fact.topic.subject
+    subjects += fact.topic.subject()
   }
 
   var news: Text = if step.sent.is_empty() {
@@ -35,7 +35,7 @@ fn news_of_her_lap(step: Step, limit: Int) -> Text {
   invented = hers.filter(exchange => not exchange.question.is_check)
   for exchange in invented.last_items(room).reversed() {
     answer = exchange.said.answer
-    news += " BURROW: He asked \"{answer.topic.question}\" I said \"{answer.line()}\""
+    news += " BURROW: He asked \"{answer.topic.question()}\" I said \"{answer.line()}\""
   }
 
   for doubt in hers.filter_map(exchange => exchange.doubt) {
@@ -114,11 +114,11 @@ fn true_remarks(race: Race, question: Question) -> List<Text> {
   at = race.exchanges.find_where(exchange => exchange.question.topic == question.topic)
     else panic("she answered a lap ago")
   hers = race.exchanges[at]
-  subject = question.topic.subject
+  subject = question.topic.subject()
   moods = [hers.question.mood, race.exchanges[at - 1].question.mood]
   [denied] = Mood.all.filter(mood => not moods.has(mood)) else panic("his mood had changed")
   [
-    "HARE: I keep thinking about {subject}. {repertoire.entry(hers.said.answer).hint}",
+    "HARE: I keep thinking about {subject}. {hers.said.answer.hint()}",
     "HARE: Forgive me for being so {hers.question.mood.name} when I asked about {subject}.",
     "HARE: Say what you like, I wasn't {denied.name} when I asked about {subject}.",
   ]
@@ -137,12 +137,12 @@ test "each question has its own menu, and each remark before one is true" {
     choices = menu(Style.all.map(style => Answer { topic: question.topic, style }))
     printed = last_paragraph(step.page)
     if not question.is_check {
-      expect printed == "HARE: {question.topic.question} {choices} Invent something. (1, 2 or 3)"
+      expect printed == "HARE: {question.topic.question()} {choices} Invent something. (1, 2 or 3)"
       continue
     }
 
     expect printed.ends_with(
-      "{question.topic.question} {choices} What did Bramble say? (1, 2 or 3)"
+      "{question.topic.question()} {choices} What did Bramble say? (1, 2 or 3)"
     )
     remark = printed.cut_text(" HARE: {dialogue.asking(question)}").0
     if question.remark is none {
@@ -206,13 +206,13 @@ test "the story has the player's answers, then her replies, then what he quoted,
         "not sent"
       }
 
-      story += " {label} About {fact.topic.subject}: {fact.line()}"
+      story += " {label} About {fact.topic.subject()}: {fact.line()}"
     }
 
     for message in race.burrow.messages.filter(message => message.direction == :from_twin) {
       for fact in message.facts {
         if mine.any(exchange => exchange.said.answer == fact) { continue }
-        story += " from her About {fact.topic.subject}: {fact.line()}"
+        story += " from her About {fact.topic.subject()}: {fact.line()}"
       }
     }
 
@@ -220,7 +220,7 @@ test "the story has the player's answers, then her replies, then what he quoted,
       .filter_map(exchange => exchange.doubt)
       .flat_map(doubt => [doubt.earlier, doubt.later])
     for said in quotations.filter(said => said.end == :bottom) {
-      item = "About {said.answer.topic.subject}: {said.answer.line()}"
+      item = "About {said.answer.topic.subject()}: {said.answer.line()}"
       if not story.contains(item) { story += " quoted {item}" }
     }
 
@@ -232,7 +232,7 @@ test "the story has the player's answers, then her replies, then what he quoted,
 // This goes by the printed pages alone. They show an answer as said by putting it after "YOU:" or
 // in quotes, whoever is speaking, and a menu does neither.
 test "the story has each answer that a page has shown as said, just once, and no other" {
-  answers = Topic.all.flat_map(topic => Style.all.map(style => Answer { topic, style }))
+  answers = all_answers()
   var told = List<Answer>()
   for step in sample(each(0..sample_count)).steps {
     if step.game.race.turn() is :over(_) { break }
@@ -246,7 +246,7 @@ test "the story has each answer that a page has shown as said, just once, and no
     for answer in answers {
       times = if told.has(answer) { 1 } else { 0 }
       expect story.count(answer.line()) == times
-      expect story.count("About {answer.topic.subject}: {answer.line()}") == times
+      expect story.count("About {answer.topic.subject()}: {answer.line()}") == times
     }
   }
 }

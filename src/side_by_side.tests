@@ -27,7 +27,7 @@ fn expect_conversation(column: [Text], race: Race, end: End) {
   for exchange in race.exchanges.filter(exchange => exchange.said.end == end) {
     remarks = [dialogue.remark(race, exchange.question)].filter_map(remark => remark)
     speeches: List<Text> = [
-      exchange.question.topic.question,
+      exchange.question.topic.question(),
       exchange.said.answer.line(),
       dialogue.reaction(race, exchange),
     ]

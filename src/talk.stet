@@ -1,28 +1,43 @@
 // What the hare can ask, what a hedgehog can answer, and which answers can't both be true.
+import ./excuses
 import ./repertoire
 
 // Each question is worded so that only one answer to it can be true.
-pub table Topic | subject: Str      | question: Str {
-  surname       | "your name"       | "What is your name?"
-  breakfast     | "your breakfast"  | "What was the first thing you ate today?"
-  birthplace    | "your birthplace" | "Where were you born?"
-  home          | "your home"       | "Where do you live?"
-  secret        | "your secret"     | "What is the one secret of your speed?"
-  coach         | "your coach"      | "Who was your first coach?"
-  fear          | "your worst fear" | "What is your worst fear?"
-  job           | "your job"        | "What is your main line of work?"
-  age           | "your age"        | "How old are you?"
-  prize         | "the prize money" | "What will you spend the prize money on?"
-  best_day      | "your best day"   | "What was the best day of your life?"
-  treasure      | "your treasure"   | "What is your most treasured possession?"
-  legs          | "your legs"       | "What made your legs so crooked?"
-  book          | "your book"       | "What is your favourite book?"
-  holiday       | "your holiday"    | "Where did you spend your last holiday?"
-  spines        | "your spines"     | "Exactly how many spines have you got?"
-  midnight      | "last night"      | "Where were you at midnight last night?"
-  friend        | "your friend"     | "Who is your best friend?"
-  motto         | "your motto"      | "What is your family motto?"
-  first_word    | "your first word" | "What was your first word?"
+pub table SmallTalk | subject: Str      | question: Str {
+  surname           | "your name"       | "What is your name?"
+  breakfast         | "your breakfast"  | "What was the first thing you ate today?"
+  birthplace        | "your birthplace" | "Where were you born?"
+  home              | "your home"       | "Where do you live?"
+  secret            | "your secret"     | "What is the one secret of your speed?"
+  coach             | "your coach"      | "Who was your first coach?"
+  fear              | "your worst fear" | "What is your worst fear?"
+  job               | "your job"        | "What is your main line of work?"
+  age               | "your age"        | "How old are you?"
+  prize             | "the prize money" | "What will you spend the prize money on?"
+  best_day          | "your best day"   | "What was the best day of your life?"
+  treasure          | "your treasure"   | "What is your most treasured possession?"
+  legs              | "your legs"       | "What made your legs so crooked?"
+  book              | "your book"       | "What is your favourite book?"
+  holiday           | "your holiday"    | "Where did you spend your last holiday?"
+  spines            | "your spines"     | "Exactly how many spines have you got?"
+  midnight          | "last night"      | "Where were you at midnight last night?"
+  friend            | "your friend"     | "Who is your best friend?"
+  motto             | "your motto"      | "What is your family motto?"
+  first_word        | "your first word" | "What was your first word?"
+}
+
+// What an answer is about. An excuse is an answer too, to the question of what explains a doubt.
+pub type Topic = chat(SmallTalk) | excuse(Issue)
+
+pub fn Topic.subject(self) -> Text {
+  match self {
+    :chat(chat) => chat.subject
+    :excuse(issue) => "your excuse for {issue.subject()}"
+  }
+}
+
+pub fn Topic.question(self) -> Str {
+  if self is :chat(chat) { chat.question } else { "What is your excuse?" }
 }
 
 // Every topic has one answer in each style.
@@ -31,22 +46,49 @@ pub type Style = grand | cosy | gloomy
 pub data Answer { topic: Topic, style: Style }
 
 // Things that answers on several topics let slip.
-pub table Matter | yes: Str             | no: Str {
-  swimming       | "you can swim"       | "you can't swim"
-  reading        | "you can read"       | "you can't read"
-  marriage       | "you have a wife"    | "you have never married"
-  family         | "you have siblings"  | "you're an only child"
-  travel         | "you've been abroad" | "you've never been abroad"
+pub table Matter | subject: Str   | yes: Str             | no: Str {
+  swimming       | "swimming"     | "you can swim"       | "you can't swim"
+  reading        | "reading"      | "you can read"       | "you can't read"
+  marriage       | "marriage"     | "you have a wife"    | "you have never married"
+  family         | "siblings"     | "you have siblings"  | "you're an only child"
+  travel         | "going abroad" | "you've been abroad" | "you've never been abroad"
 }
 
 // What a doubt is about, and so what an excuse is for.
-pub type Issue = question(Topic) | matter(Matter)
+pub type Issue = question(SmallTalk) | matter(Matter)
+
+pub fn Issue.subject(self) -> Str {
+  match self {
+    :question(chat) => chat.subject
+    :matter(matter) => matter.subject
+  }
+}
 
 pub type Stance = yes(Matter) | no(Matter)
 
-pub fn Answer.line(self) -> Str { repertoire.entry(self).line }
+pub fn Answer.line(self) -> Str {
+  match @topic {
+    :chat(chat) => repertoire.entry(chat, @style).line
+    :excuse(issue) => excuses.entry(issue, @style).line
+  }
+}
 
-pub fn Answer.stance(self) -> Stance? { repertoire.entry(self).stance }
+pub fn Answer.retort(self) -> Str {
+  match @topic {
+    :chat(chat) => repertoire.entry(chat, @style).retort
+    :excuse(issue) => excuses.entry(issue, @style).retort
+  }
+}
+
+pub fn Answer.hint(self) -> Str {
+  :chat(chat) = @topic else panic("he never hints at an excuse")
+  repertoire.entry(chat, @style).hint
+}
+
+// An excuse takes no side.
+pub fn Answer.stance(self) -> Stance? {
+  if @topic is :chat(chat) { repertoire.entry(chat, @style).stance } else { none }
+}
 
 // Whether the two answers can't both be true of one hedgehog.
 pub fn conflict(a: Answer, b: Answer) -> Bool {
@@ -83,6 +125,13 @@ pub proof fn unrelated_answers_never_conflict(a: Answer, b: Answer) {
       )
     )
   }
+}
+
+// An excuse conflicts only with a different excuse for the same thing.
+pub proof fn excuses_conflict_only_with_each_other(excuse: Answer, other: Answer) {
+  require excuse.topic is :excuse(_)
+
+  claim conflict(excuse, other) == (other.topic == excuse.topic and other != excuse)
 }
 
 // Nobody can be cornered on a new topic, since each has an answer that lets nothing slip.

@@ -1,6 +1,6 @@
-const name = Answer { topic: :surname, style: :grand }
-const age = Answer { topic: :age, style: :cosy }
-const job = Answer { topic: :job, style: :gloomy }
+const name = Answer { topic: :chat(:surname), style: :grand }
+const age = Answer { topic: :chat(:age), style: :cosy }
+const job = Answer { topic: :chat(:job), style: :gloomy }
 
 test "an answer is chosen by number or by style" {
   expect parse_style(each("1", "grand")) == :grand
