@@ -1,10 +1,11 @@
 import ./playthrough { all_answers, sample, sample_count }
-import ./talk { Stance, conflict }
+import ./talk { Stance, conflict, dispute }
 
 fn doubt_over(earlier: Answer, later: Answer) -> Doubt {
   Doubt {
     earlier: Remembered { lap: 1, end: :top, answer: earlier },
     later: Remembered { lap: 4, end: :bottom, answer: later },
+    issue: dispute(earlier, later) else panic("they don't conflict"),
   }
 }
 

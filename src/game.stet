@@ -143,7 +143,7 @@ fn Game.prompt(self, edit page: Page) {
     :question(question) => page.question(@race, question)
     :burrow => page.burrow(@race)
     :over(ending) => {
-      page.ending(ending, @race.hare.doubts.size)
+      page.ending(ending, @race.hare.standing().size)
       page.paragraph("Press Enter to see both conversations side by side.")
     }
   }

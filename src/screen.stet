@@ -105,7 +105,7 @@ const arrivals: List<Text> = [
 ]
 
 pub fn Page.arrival(edit self, race: Race) {
-  doubts = "Doubts: {race.hare.doubts.size} of {doubts_to_be_sure}"
+  doubts = "Doubts: {race.hare.standing().size} of {doubts_to_be_sure}"
   @paragraph("=== LAP {race.lap} OF {race.laps.size} === {doubts} ===")
   @add("Bramble goes {habit_in_brief(race.twin.habit)}.")
   @paragraph(arrivals[race.lap / 2])

@@ -104,6 +104,29 @@ pub fn conflict(a: Answer, b: Answer) -> Bool {
   }
 }
 
+// What the two answers disagree on, if they conflict.
+pub fn dispute(a: Answer, b: Answer) -> Issue? {
+  claim (result is not none) == conflict(a, b)
+
+  // It's a question if both answer it, whatever else they disagree on, and otherwise a matter.
+  claim if result is some(issue) {
+    if a.topic == b.topic {
+      a.topic == :excuse(issue) or (issue is :question(chat) and a.topic == :chat(chat))
+    } else {
+      issue is :matter(matter) and (denies(a, b, matter) or denies(b, a, matter))
+    }
+  }
+
+  if not conflict(a, b) { return none }
+  match a.topic {
+    :excuse(issue) => issue
+    :chat(chat) if a.topic == b.topic => :question(chat)
+    :chat(_) => match try a.stance() {
+      :yes(matter) | :no(matter) => :matter(matter)
+    }
+  }
+}
+
 spec fn denies(denial: Answer, assertion: Answer, matter: Matter) -> Bool {
   denial.stance() == :no(matter) and assertion.stance() == :yes(matter)
 }
