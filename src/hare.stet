@@ -12,6 +12,9 @@ pub data Remembered { lap: Int, end: End, answer: Answer }
 // The two answers that he quotes, and what they disagree on.
 pub data Doubt { earlier: Remembered, later: Remembered, issue: Issue }
 
+// Whether it's the doubt that comes of a failed bluff.
+pub fn Doubt.is_over_excuses(self) -> Bool { @later.answer.is_excuse() }
+
 // He drops every doubt about an issue, and says how many others still stand.
 pub data Retraction { issue: Issue, doubts_left: Int }
 

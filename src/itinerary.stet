@@ -1,7 +1,7 @@
-// What the hare will ask on each lap, and in what mood. It's all dealt before the race, so nothing
-// that the player says can reach the twin through his questions.
+// The small talk that the hare will make on each lap, and in what mood. It's all dealt before the
+// race, so nothing that the player says can reach the twin through these questions.
 import random { Rng }
-import ./hare { End }
+import ./hare { Doubt, End }
 import ./talk { SmallTalk, Topic }
 import ./twin { Mood }
 
@@ -18,6 +18,8 @@ pub data Question {
   // He yawns at the answer, and won't check it.
   is_dull: Bool = false,
   remark: Remark? = none,
+  // The doubt that an excuse is to explain. Such a question comes of a bluff, and is never dealt.
+  explains: Doubt? = none,
 }
 
 pub data Lap { end: End, questions: List<Question> }

@@ -1,17 +1,26 @@
 // One race, with no words of its own: whose turn it is, and who hears what.
 import random
 import ./burrow { Burrow, Limit, Message }
-import ./hare { Doubt, End, Hare, Remembered }
+import ./hare { Doubt, End, Hare, Remembered, Retraction }
 import ./itinerary { Lap, Question }
 import ./talk { Answer, Style, Topic }
 import ./twin { Habit, Mood, Reason, Reply, Twin, follows_from }
 
-// A question and its answer. Only the twin's answers have a reason.
-pub data Exchange { question: Question, said: Remembered, reason: Reason?, doubt: Doubt? }
+// A question and its answer. Only the twin's answers have a reason, or can bring a retraction.
+pub data Exchange {
+  question: Question,
+  said: Remembered,
+  reason: Reason?,
+  doubt: Doubt?,
+  retraction: Retraction? = none,
+}
 
 pub type Ending = hare_drops | found_out
 
 pub type Turn = question(Question) | burrow | over(Ending)
+
+// Why the player can't bluff.
+pub type Refusal = bluff_failed | last_lap | no_question | already_bluffed | no_doubt
 
 pub type Race {
   pub readonly laps: List<Lap>,
@@ -56,11 +65,12 @@ pub type Race {
     if exchange.doubt is some(doubt) { doubt.later == exchange.said }
   }
 
-  // Each answer is to a question that was dealt for its lap.
+  // Each answer is to a question that was dealt for its lap, or is an excuse for one of his doubts.
   claim every exchange in @exchanges {
     exchange.said.answer.topic == exchange.question.topic
       and exchange.said.lap <= @laps.size
-      and @laps[exchange.said.lap - 1].questions.has(exchange.question)
+      and (@laps[exchange.said.lap - 1].questions.has(exchange.question)
+        or asks_about_a_doubt(exchange.question, @hare.doubts))
   }
 
   // Nothing that was said or sent is ever changed or lost.
@@ -74,19 +84,27 @@ pub type Race {
     @laps == old @laps and @twin.habit == old @twin.habit and @burrow.limit == old @burrow.limit
   }
 
+spec fn asks_about_a_doubt(question: Question, doubts: [Doubt]) -> Bool {
+  question.explains is some(doubt) and doubts.has(doubt) and question.topic == :excuse(doubt.issue)
+}
+
 spec fn reached_twin(exchanges: [Exchange], messages: [Message]) -> [Answer] {
   exchanges.flat_map(exchange => heard_by_twin(exchange))
     + messages.flat_map(message => sent_to_twin(message))
 }
 
-// She hears her own answer, and the one that he quotes against it.
+// She hears both answers of a doubt that she's asked to explain, her own answer, and the one that
+// he quotes against it.
 spec fn heard_by_twin(exchange: Exchange) -> [Answer] {
   if exchange.said.end != :bottom { return [] }
-  if exchange.doubt is some(doubt) {
-    [exchange.said.answer, doubt.earlier.answer]
+  to_explain: [Answer] = if exchange.question.explains is some(doubt) {
+    [doubt.earlier.answer, doubt.later.answer]
   } else {
-    [exchange.said.answer]
+    []
   }
+
+  against: [Answer] = if exchange.doubt is some(doubt) { [doubt.earlier.answer] } else { [] }
+  to_explain + [exchange.said.answer] + against
 }
 
 spec fn sent_to_twin(message: Message) -> [Answer] {
@@ -122,11 +140,49 @@ pub fn Race.answer(edit self, style: Style) -> Exchange {
   claim identical(@twin, old @twin) and identical(@burrow, old @burrow)
 
   :question(question) = @turn() else panic("no question is waiting")
+  @answered += 1
+  @let_player_answer(question, style)
+}
+
+// The reasons that will last longest come first.
+pub fn Race.bluff_refusal(self) -> Refusal? {
+  if @hare.doubts.any(doubt => doubt.is_over_excuses()) { return :bluff_failed }
+  if @lap == @laps.size { return :last_lap }
+  if @turn() is not :question(_) { return :no_question }
+  if @excuse_on(@lap) is not none { return :already_bluffed }
+  if @hare.standing().is_empty() { :no_doubt } else { none }
+}
+
+// The doubt that a bluff would take on.
+pub fn Race.latest_doubt(self) -> Doubt { @hare.standing().last() else panic("no doubt stands") }
+
+// Gives the player's excuse for the latest doubt. The question that was waiting still is.
+pub fn Race.bluff(edit self, style: Style) -> Exchange {
+  require @bluff_refusal() is none
+
+  claim @exchanges == old @exchanges + [result]
+  claim result.question.explains == old @hare.standing().last()
+  claim result.said.end == :top and result.said.answer.style == style
+  claim result.said.lap == @lap and result.reason is none
+  claim identical(@twin, old @twin) and identical(@burrow, old @burrow)
+
+  doubt = @latest_doubt()
+  question = Question { topic: :excuse(doubt.issue), mood: @parting_mood(@lap), explains: doubt }
+  @let_player_answer(question, style)
+}
+
+fn Race.let_player_answer(edit self, question: Question, style: Style) -> Exchange {
+  proved require @may_ask(question)
+
   said = Remembered { lap: @lap, end: :top, answer: Answer { topic: question.topic, style } }
   exchange = Exchange { question, said, reason: none, doubt: @hare.listen(said) }
   @exchanges.push(exchange)
-  @answered += 1
   exchange
+}
+
+spec fn Race.may_ask(self, question: Question) -> Bool {
+  @lap <= @laps.size
+    and (@laps[@lap - 1].questions.has(question) or asks_about_a_doubt(question, @hare.doubts))
 }
 
 // Sends facts to the twin, and plays her whole lap. Returns the facts that she sends back, which
@@ -160,12 +216,22 @@ pub fn Race.send(edit self, facts: [Answer]) -> List<Answer> {
       @exchanges.any(
         exchange => exchange.said == Remembered { lap: old @lap + 1, end: :bottom, answer: fact }
           and not exchange.question.is_check
-      )
+      ) and not fact.is_excuse()
     }
   }
 
+  var unchecked = @excuse_on(@lap)
   @run_to_twin(facts)
-  while @turn() is :question(question) { @let_twin_answer(question) }
+  while @turn() is :question(question) {
+    // He checks an excuse after the player's inventions, and before his new questions.
+    if not question.is_check and unchecked.take() is some(excuse) {
+      @let_twin_answer(Question { ..excuse.question, is_check: true })
+    } else {
+      @answered += 1
+      @let_twin_answer(question)
+    }
+  }
+
   if @hare.is_sure() { [] } else { @run_to_player() }
 }
 
@@ -184,7 +250,7 @@ fn Race.run_to_player(edit self) -> List<Answer> {
 }
 
 fn Race.let_twin_answer(edit self, question: Question) {
-  proved require @lap <= @laps.size and @laps[@lap - 1].questions.has(question)
+  proved require @may_ask(question)
 
   reply = @twin.reply(question.topic, question.mood)
   spec known = reached_twin(@exchanges, @burrow.messages)
@@ -192,8 +258,14 @@ fn Race.let_twin_answer(edit self, question: Question) {
 
   said = Remembered { lap: @lap, end: :bottom, answer: reply.answer }
   doubt = @hare.listen(said)
-  @exchanges.push(Exchange { question, said, reason: reply.reason, doubt })
-  @answered += 1
+  retraction = if question.topic is :excuse(issue) { @hare.relent(issue) } else { none }
+  @exchanges.push(Exchange { question, said, reason: reply.reason, doubt, retraction })
+
+  // What he quoted in asking can't have swayed her, since an excuse takes no side.
+  if question.explains is some(quoted) {
+    @twin.learn(quoted.earlier.answer)
+    @twin.learn(quoted.later.answer)
+  }
 
   @twin.learn(reply.answer)
   if doubt is some(raised) { @twin.learn(raised.earlier.answer) }
@@ -206,8 +278,19 @@ fn Race.exchanges_on(self, lap: Int) -> List<Exchange> {
 // The answers to the questions that were new on a lap.
 pub fn Race.inventions(self, lap: Int) -> List<Answer> {
   @exchanges_on(lap)
-    .filter(exchange => not exchange.question.is_check)
+    .filter(exchange => not exchange.question.is_check and not exchange.said.answer.is_excuse())
     .map(exchange => exchange.said.answer)
+}
+
+pub fn Race.excuse_on(self, lap: Int) -> Exchange? {
+  @exchanges.first_where(exchange => exchange.said.lap == lap and exchange.said.answer.is_excuse())
+}
+
+// What the player may send: this lap's inventions, and then its excuse.
+pub fn Race.sendable(self) -> List<Answer> {
+  var facts = @inventions(@lap)
+  if @excuse_on(@lap) is some(excuse) { facts.push(excuse.said.answer) }
+  facts
 }
 
 // The hare asks about a topic at most once at each end.

@@ -116,6 +116,11 @@ fn replay_from_her_side(race: Race) {
   for round, message in race.burrow.messages.filter(message => message.direction == :to_twin) {
     for fact in message.facts { alone.learn(fact) }
     for exchange in race.exchanges_on(2 * round + 2) {
+      if exchange.question.explains is some(doubt) {
+        alone.learn(doubt.earlier.answer)
+        alone.learn(doubt.later.answer)
+      }
+
       expect exchange.said.answer
         == alone.reply(exchange.question.topic, exchange.question.mood).answer
       alone.learn(exchange.said.answer)
@@ -124,4 +129,74 @@ fn replay_from_her_side(race: Race) {
   }
 
   expect alone.knows == race.twin.knows
+}
+
+// Lap 3 of a race with one doubt, about marriage. He'll leave cross, for which her habit is grand.
+fn doubted_over_marriage() -> Race {
+  var race = Race.new(7, 2)
+  for style in [Style.cosy, Style.cosy, Style.grand] { _ = race.answer(style) }
+  _ = race.send([race.sendable()[0], race.sendable()[2]])
+  race
+}
+
+// The same race at that lap's burrow, after a bluff at its first question.
+fn after_bluffing(excuse: Style) -> Race {
+  var race = doubted_over_marriage()
+  _ = race.bluff(excuse)
+  for style in [Style.grand, Style.cosy, Style.grand, Style.grand, Style.grand] {
+    _ = race.answer(style)
+  }
+
+  race
+}
+
+test "a bluff leaves the question waiting and the doubt standing, and can't be repeated" {
+  var race = doubted_over_marriage()
+  waiting = race.turn()
+  expect race.bluff_refusal() is none
+  expect race.bluff(:cosy).said.answer
+    == Answer { topic: :excuse(:matter(:marriage)), style: :cosy }
+  expect race.turn() == waiting and race.hare.standing().size == 1
+  expect race.bluff_refusal() == :already_bluffed
+}
+
+test "he checks the excuse between the inventions and his new questions, in his parting mood" {
+  var race = after_bluffing(:cosy)
+  _ = race.send([])
+  asked = race.exchanges_on(4).map(exchange => exchange.question)
+  expect asked.map(question => question.topic) == [
+    :chat(:breakfast),
+    :chat(:first_word),
+    :excuse(:matter(:marriage)),
+    :chat(:motto),
+    :chat(:legs),
+  ]
+  expect asked[2].mood == :cross and asked[2].explains == race.hare.doubts[0]
+  replay_from_her_side(race)
+}
+
+test "she gives the excuse that she was sent or else her habit's, and he drops the doubt if it's mine" {
+  (mine, is_sent) = (each(Style.all), each(true, false))
+  var race = after_bluffing(mine)
+  reply = race.send(if is_sent { race.sendable()[3..] } else { [] })
+  hers = race.excuse_on(4) else panic("he asked her")
+  expect hers.said.answer.style == if is_sent { mine } else { :grand }
+  expect reply == race.inventions(4).reversed()[..if is_sent { 1 } else { 2 }]
+
+  if is_sent or mine == :grand {
+    expect hers.retraction == Retraction { issue: :matter(:marriage), doubts_left: 0 }
+    expect hers.doubt is none and race.bluff_refusal() == :no_doubt
+  } else {
+    expect hers.retraction is none and hers.doubt?.earlier == race.excuse_on(3)?.said
+    expect race.hare.standing().size == 2 and race.bluff_refusal() == :bluff_failed
+  }
+}
+
+test "an excuse isn't sent back, however much room there is" {
+  var race = Race.new(219, 9)
+  for style in [Style.grand, Style.cosy] { _ = race.answer(style) }
+  _ = race.bluff(:grand)
+  _ = race.answer(:grand)
+  expect race.send(race.inventions(1)).map(fact => fact.is_excuse()) == [false, false]
+  expect race.excuse_on(2) is not none
 }

@@ -66,6 +66,8 @@ pub fn Issue.subject(self) -> Str {
 
 pub type Stance = yes(Matter) | no(Matter)
 
+pub fn Answer.is_excuse(self) -> Bool { @topic is :excuse(_) }
+
 pub fn Answer.line(self) -> Str {
   match @topic {
     :chat(chat) => repertoire.entry(chat, @style).line
@@ -152,7 +154,7 @@ pub proof fn unrelated_answers_never_conflict(a: Answer, b: Answer) {
 
 // An excuse conflicts only with a different excuse for the same thing.
 pub proof fn excuses_conflict_only_with_each_other(excuse: Answer, other: Answer) {
-  require excuse.topic is :excuse(_)
+  require excuse.is_excuse()
 
   claim conflict(excuse, other) == (other.topic == excuse.topic and other != excuse)
 }
