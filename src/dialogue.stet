@@ -1,5 +1,5 @@
 // The hare's words, which are the same during the race and in the record at the end.
-import ./hare { Doubt, Remembered }
+import ./hare { Doubt, Remembered, Retraction }
 import ./itinerary { Question }
 import ./race { Exchange, Race }
 import ./talk { Answer }
@@ -23,8 +23,12 @@ const agreements: List<Text> = [
 ]
 
 pub fn asking(question: Question) -> Text {
+  if question.explains is some(doubt) {
+    return "Something has been bothering me. {grounds(doubt)} {question.topic.question()}"
+  }
+
   if not question.is_check { return question.topic.question() }
-  :chat(chat) = question.topic else panic("he only checks small talk")
+  :chat(chat) = question.topic else panic("an excuse has a doubt to explain")
   "{check_openings[Int(chat) % check_openings.size]} {question.topic.question()}"
 }
 
@@ -43,21 +47,34 @@ pub fn remark(race: Race, question: Question) -> Text? {
 
 pub fn reaction(race: Race, exchange: Exchange) -> Text {
   if exchange.doubt is some(doubt) { return accusation(doubt) }
+  if exchange.retraction is some(retraction) { return apology(retraction) }
   if not exchange.question.is_check { return exchange.said.answer.retort() }
 
   // He takes his ways of agreeing in turn, so that he doesn't repeat himself too soon.
-  agreed = race.exchanges.filter(past => past.question.is_check and past.doubt is none)
+  agreed = race.exchanges.filter(
+    past => past.question.is_check and past.doubt is none and past.retraction is none
+  )
   agreements[(agreed.find(exchange) else panic("it's one of the race's")) % agreements.size]
 }
 
-// Quotes both answers in full, and says why they conflict.
-pub fn accusation(doubt: Doubt) -> Text {
-  why = objection(doubt.earlier.answer, doubt.later.answer)
-  "Hold on. {quotation(doubt.earlier)} {quotation(doubt.later)} {why}"
+pub fn apology(retraction: Retraction) -> Text {
+  count = retraction.doubts_left
+  left: Text = if count == 0 { "no doubts" } else { count.with_noun("doubt", "doubts") }
+  "The same excuse twice, so it must be true. I drop every doubt about {retraction.issue.subject()}, "
+    + "and I beg your pardon. That leaves {left}."
 }
 
-fn quotation(said: Remembered) -> Text {
-  "On lap {said.lap}, about {said.answer.topic.subject()}, you said \"{said.answer.line()}\""
+pub fn accusation(doubt: Doubt) -> Text { "Hold on. {grounds(doubt)}" }
+
+// Quotes both answers in full, and says why they conflict.
+fn grounds(doubt: Doubt) -> Text {
+  why = objection(doubt.earlier.answer, doubt.later.answer)
+  "{quotation(doubt.earlier)} {quotation(doubt.later)} {why}"
+}
+
+pub fn quotation(said: Remembered) -> Text {
+  link = if said.answer.is_excuse() { "as" } else { "about" }
+  "On lap {said.lap}, {link} {said.answer.topic.subject()}, you said \"{said.answer.line()}\""
 }
 
 fn objection(earlier: Answer, later: Answer) -> Text {

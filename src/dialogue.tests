@@ -1,5 +1,5 @@
 import ./playthrough { all_answers, sample, sample_count }
-import ./talk { Stance, conflict, dispute }
+import ./talk { Issue, Stance, conflict, dispute }
 
 fn doubt_over(earlier: Answer, later: Answer) -> Doubt {
   Doubt {
@@ -48,11 +48,42 @@ test "he quotes both answers in full and gives the true reason, for every pair t
         "So {side_taken(earlier)}, and {side_taken(later)}?"
       }
 
+      link = if earlier.topic is :excuse(_) { "as" } else { "about" }
       expect accusation(doubt_over(earlier, later))
-        == "Hold on. On lap 1, about {earlier.topic.subject()}, you said \"{earlier.line()}\" "
-          + "On lap 4, about {later.topic.subject()}, you said \"{later.line()}\" {why}"
+        == "Hold on. On lap 1, {link} {earlier.topic.subject()}, you said \"{earlier.line()}\" "
+          + "On lap 4, {link} {later.topic.subject()}, you said \"{later.line()}\" {why}"
     }
   }
+}
+
+test "he quotes both answers when he asks for an excuse" {
+  doubt = doubt_over(
+    Answer { topic: :chat(:coach), style: :gloomy },
+    Answer { topic: :chat(:coach), style: :cosy },
+  )
+  expect asking(Question {
+    topic: :excuse(doubt.issue),
+    mood: :smug,
+    is_check: true,
+    explains: doubt,
+  })
+    == "Something has been bothering me. On lap 1, about your coach, you said \"A lawnmower.\" "
+      + "On lap 4, about your coach, you said \"My big sister. She ran ahead with a biscuit.\" "
+      + "Well, which is it? What is your excuse?"
+}
+
+test "he says what he has dropped, and how many doubts are left" {
+  (issue, subject) = each(
+    (Issue.question(:book), "your book"),
+    (Issue.matter(:swimming), "swimming"),
+    (Issue.matter(:reading), "reading"),
+    (Issue.matter(:marriage), "marriage"),
+    (Issue.matter(:family), "siblings"),
+    (Issue.matter(:travel), "going abroad"),
+  )
+  (doubts_left, left) = each((0, "no doubts"), (1, "1 doubt"))
+  expect apology(Retraction { issue, doubts_left })
+    .ends_with("I drop every doubt about {subject}, and I beg your pardon. That leaves {left}.")
 }
 
 test "his first remarks are about what the twin really said, and the mood that he was in" (

@@ -1,5 +1,6 @@
 // Both conversations, with the two answers to each question facing each other. The hare checks
-// answers in the order that he heard them, so each column also reads in the order that it happened.
+// answers in the order that he heard them, so each column also reads in the order that it happened,
+// except that the player's excuse comes last in its lap.
 import ./dialogue
 import ./hare { End }
 import ./itinerary { Question }
@@ -17,9 +18,10 @@ data Column { question: List<Text> = [], answer: List<Text> = [], reaction: List
 pub fn show(race: Race, edit page: Page) {
   page.paragraph("=== WHAT YOU BOTH SAID ===")
   add_columns(edit page, ["YOU, AT THE TOP"], ["BRAMBLE, AT THE BOTTOM"])
-  var asked = race.exchanges.map(exchange => exchange.question)
-  if race.turn() is :question(waiting) { asked.push(waiting) }
-  for question in asked.filter(question => not question.is_check) {
+  var asked = race.exchanges.map(exchange => (exchange.said.lap, exchange.question))
+  if race.turn() is :question(waiting) { asked.push((race.lap, waiting)) }
+  asked.sort_by(((lap, question)) => (lap, question.explains is not none))
+  for (_, question) in asked.filter(((_, question)) => not question.is_check) {
     left = column(race, question.topic, :top)
     right = column(race, question.topic, :bottom)
     page.add("-".repeat(column_width) + "-+-" + "-".repeat(column_width))
@@ -53,6 +55,12 @@ fn column(race: Race, topic: Topic, end: End) -> Column {
 
 fn asking(race: Race, lap: Int, question: Question) -> List<Text> {
   var lines: List<Text> = ["(Lap {lap})"]
+
+  // The player volunteers an excuse, and only the twin is asked for one.
+  if question.explains is some(doubt) and not question.is_check {
+    return lines + speech("", "(You bluff about {doubt.issue.subject()}.)")
+  }
+
   if dialogue.remark(race, question) is some(remark) { lines += speech("HARE: ", remark) }
   lines + speech("HARE: ", dialogue.asking(question))
 }

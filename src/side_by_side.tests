@@ -148,3 +148,46 @@ test "wherever the player stops, their column has just what the hare had said to
     expect hares_speeches(rows.map(row => "{row[..38]}")) == heard
   }
 }
+
+// The two cells of each row of the record.
+fn cells(race: Race) -> List<(Text, Text)> {
+  var page = Page.new()
+  show(race, edit page)
+  page.lines
+    .split_where(line => line.starts_with("---"))[1..]
+    .map(rows => (flowing(rows.map(row => "{row[..38]}")), flowing(rows.map(row => "{row[40..]}"))))
+}
+
+// The player bluffs about marriage at the first question of lap 3, and then plays on a little.
+fn after_a_bluff(answers: [Style]) -> Race {
+  var race = Race.new(7, 2)
+  for style in [Style.cosy, Style.cosy, Style.grand] { _ = race.answer(style) }
+  _ = race.send([race.sendable()[0], race.sendable()[2]])
+  _ = race.bluff(:grand)
+  for style in answers { _ = race.answer(style) }
+  race
+}
+
+const my_excuse = "(Lap 3) (You bluff about marriage.) YOU: She married me. I never married her back. HARE: Has anybody told her?"
+
+test "the excuses face each other after the lap's inventions, and the dropped doubt stays put" {
+  var race = after_a_bluff([:grand, :cosy, :grand, :grand, :grand])
+  _ = race.send([])
+  [_, _, _, last_night, _, _, _, first_word, excuses, motto, _] = cells(race) else panic("11 rows")
+  expect last_night.1.ends_with("So you have a wife, and you have never married?")
+  expect first_word.0.contains("your first word?") and motto.1.contains("your family motto?")
+  expect excuses.0 == my_excuse
+  expect excuses.1
+    == "(Lap 4) HARE: Something has been bothering me. On lap 1, about your spines, you said "
+      + "\"Five thousand and two. My wife counts them to get to sleep.\" On lap 2, about last night, "
+      + "you said \"At a ball, refusing dukes. I've never married. It would be unfair on the rest.\" "
+      + "So you have a wife, and you have never married? What is your excuse? "
+      + "HER: She married me. I never married her back. (Habit: he was cross.) "
+      + "HARE: The same excuse twice, so it must be true. I drop every doubt about marriage, and I "
+      + "beg your pardon. That leaves no doubts."
+}
+
+test "an excuse is the last row if the player stops on its lap, even after a waiting question" {
+  answers: List<Style> = [:grand, :cosy, :grand, :grand, :grand]
+  expect cells(after_a_bluff(answers[..each(0..=5)])).last() == (my_excuse, "(Never asked.)")
+}
