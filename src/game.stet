@@ -6,7 +6,13 @@ import ./side_by_side
 import ./talk { Answer }
 import ./typing
 
-pub type Game { pub readonly race: Race, pub readonly is_over: Bool = false }
+pub type Game {
+  pub readonly race: Race,
+  // The excuses are on offer. The race knows nothing of a bluff until one is chosen.
+  pub readonly is_choosing_excuse: Bool = false,
+  pub readonly is_over: Bool = false,
+}
+  claim if @is_choosing_excuse { @race.bluff_refusal() is none }
   claim every method { @race.burrow.limit == old @race.burrow.limit }
 
   // The race is never swapped for one with another history.
@@ -31,8 +37,8 @@ pub fn Game.opening(self) -> Page {
 }
 
 pub fn Game.respond(edit self, typed: Str) -> Page {
-  // Only this lap's inventions can be sent.
-  claim before Race.send(race, facts) { facts.all(fact => race.inventions(race.lap).has(fact)) }
+  // Only this lap's inventions and excuse can be sent.
+  claim before Race.send(race, facts) { facts.all(fact => race.sendable().has(fact)) }
 
   // Apart from his doubts, the page is given just what went through the burrow, so it has no more
   // facts than the limit.
@@ -54,17 +60,35 @@ pub fn Game.respond(edit self, typed: Str) -> Page {
 
   claim if was.turn() is :burrow {
     identical(@race, was)
-      or (typing.parse_facts(words, was.inventions(was.lap)) is some(facts)
+      or (typing.parse_facts(words, was.sendable()) is some(facts)
         and facts.size <= was.burrow.limit)
   }
 
   claim if was.turn() is not :over(_) { @is_over == (old @is_over or words == "quit") }
 
-  spec is_command = words is "quit" | "story" | "help" | "?"
+  spec is_command = words is "quit" | "story" | "help" | "?" | "bluff"
   claim if is_command or was.turn() is :over(_) { identical(@race, was) }
 
-  // A line that's read as an answer, or as facts that fit, is taken as that and nothing more.
+  // The excuses are offered when the player asks and may bluff, until they choose one or back out.
+  claim if not old @is_choosing_excuse {
+    @is_choosing_excuse == (words == "bluff" and was.bluff_refusal() is none)
+  }
+
+  claim if old @is_choosing_excuse {
+    @is_choosing_excuse == (is_command or (words != "none" and typing.parse_style(words) is none))
+  }
+
+  // A line that's read as an excuse, an answer or facts that fit is taken as that and nothing more.
+  claim if not is_command and old @is_choosing_excuse and typing.parse_style(words) is some(style) {
+    @race.exchanges.size == was.exchanges.size + 1
+      and was.hare.standing().last() is some(doubt)
+      and @race.exchanges[was.exchanges.size].said.answer
+        == Answer { topic: :excuse(doubt.issue), style }
+      and identical(@race.burrow, was.burrow)
+  }
+
   claim if not is_command
+      and not old @is_choosing_excuse
       and was.turn() is :question(question)
       and typing.parse_style(words) is some(style) {
     @race.exchanges.size == was.exchanges.size + 1
@@ -74,7 +98,7 @@ pub fn Game.respond(edit self, typed: Str) -> Page {
 
   claim if not is_command
       and was.turn() is :burrow
-      and typing.parse_facts(words, was.inventions(was.lap)) is some(facts)
+      and typing.parse_facts(words, was.sendable()) is some(facts)
       and facts.size <= was.burrow.limit {
     @race.burrow.messages.get(was.burrow.messages.size) == Message { direction: :to_twin, facts }
       and @race.exchanges[was.exchanges.size..].all(
@@ -89,6 +113,8 @@ pub fn Game.respond(edit self, typed: Str) -> Page {
     "quit" => return @finish()
     "story" => page.story(@race)
     "help" | "?" => page.rules(@race)
+    "bluff" => @offer_excuses(edit page)
+    line if @is_choosing_excuse => @choose_excuse(line, edit page)
     line => if @race.turn() is :burrow { @send(line, edit page) } else { @answer(line, edit page) }
   }
 
@@ -120,9 +146,30 @@ fn Game.answer(edit self, line: Str, edit page: Page) {
   page.answered(@race, exchange)
 }
 
+fn Game.offer_excuses(edit self, edit page: Page) {
+  if @race.bluff_refusal() is some(refusal) {
+    page.refusal(refusal)
+  } else {
+    @is_choosing_excuse = true
+  }
+}
+
+fn Game.choose_excuse(edit self, line: Str, edit page: Page) {
+  if typing.parse_style(line) is some(style) {
+    @is_choosing_excuse = false
+    exchange = @race.bluff(style)
+    page.answered(@race, exchange)
+  } else if line == "none" {
+    @is_choosing_excuse = false
+    page.paragraph("You think better of it.")
+  } else {
+    page.paragraph("You haven't said anything yet. Type 1, 2 or 3, or none, or help.")
+  }
+}
+
 fn Game.send(edit self, line: Str, edit page: Page) {
   earlier_doubts = @race.hare.doubts.size
-  facts = typing.parse_facts(line, @race.inventions(@race.lap)) else {
+  facts = typing.parse_facts(line, @race.sendable()) else {
     page.paragraph(
       "Nothing was sent. Type numbers from the list, each just once, or none, or help."
     )
@@ -140,6 +187,7 @@ fn Game.send(edit self, line: Str, edit page: Page) {
 
 fn Game.prompt(self, edit page: Page) {
   match @race.turn() {
+    :question(_) if @is_choosing_excuse => page.excuses(@race.latest_doubt())
     :question(question) => page.question(@race, question)
     :burrow => page.burrow(@race)
     :over(ending) => {

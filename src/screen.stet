@@ -3,8 +3,8 @@ import unicode/wrapping
 import ./dialogue
 import ./hare { Doubt, doubts_to_be_sure }
 import ./itinerary { Question }
-import ./race { Ending, Exchange, Race }
-import ./talk { Answer, Style }
+import ./race { Ending, Exchange, Race, Refusal }
+import ./talk { Answer, Style, Topic }
 import ./twin { Habit, Mood }
 
 pub const width = 79
@@ -40,6 +40,10 @@ fn Page.hare_says(edit self, text: Str) { @labeled("HARE: ", text) }
 
 fn Page.menu_item(edit self, number: Int, answer: Answer) {
   @labeled("  {number} {answer.style.name.pad_end(6)}  ", answer.line())
+}
+
+fn Page.menu(edit self, topic: Topic) {
+  for style in Style.all { @menu_item(Int(style) + 1, Answer { topic, style }) }
 }
 
 fn facts(count: Int) -> Text { count.with_noun("fact", "facts") }
@@ -92,6 +96,14 @@ pub fn Page.rules(edit self, race: Race) {
       + "what she'd say anyway. She uses any room that you leave to send her own inventions back, "
       + "latest first. The rest you must work out from his remarks.",
   )
+  @labeled(
+    "BLUFFING    ",
+    "Once a lap, except on the last, you may type bluff at a question to make an excuse for his "
+      + "latest doubt. You can send it like any fact. He checks your inventions with Bramble first, "
+      + "then your excuse, quoting her both answers in the mood he left you in, and then asks his new "
+      + "questions. If her excuse is the same, he drops every doubt on that subject. If it isn't, he "
+      + "has another, and you can't bluff again.",
+  )
   @paragraph("At any time you can type story, to see your story so far, or help or quit.")
 }
 
@@ -120,12 +132,32 @@ pub fn Page.question(edit self, race: Race, question: Question) {
   }
 
   @hare_says(dialogue.asking(question))
-  for style in Style.all {
-    @menu_item(Int(style) + 1, Answer { topic: question.topic, style })
-  }
-
+  @menu(question.topic)
+  if race.bluff_refusal() is none { @add("You can type bluff to explain away his latest doubt.") }
   task = if question.is_check { "What did Bramble say?" } else { "Invent something." }
   @add("{task} (1, 2 or 3)")
+}
+
+pub fn Page.excuses(edit self, doubt: Doubt) {
+  @paragraph(
+    "You think fast. His doubt is about {doubt.issue.subject()}, and this is what he heard."
+  )
+  for said in [doubt.earlier, doubt.later] { @labeled("  ", dialogue.quotation(said)) }
+  @add("You could say:")
+  @menu(:excuse(doubt.issue))
+  @add("Which excuse? (1, 2 or 3, or none)")
+}
+
+table why_not(refusal: Refusal) -> Str {
+  :bluff_failed    => "One bluff has failed, and he won't listen to another."
+  :last_lap        => "This is the last lap, so Bramble couldn't back you up."
+  :no_question     => "He has gone, and you're talking to a burrow."
+  :already_bluffed => "You have already made an excuse on this lap."
+  :no_doubt        => "He has no doubt to explain away."
+}
+
+pub fn Page.refusal(edit self, refusal: Refusal) {
+  @paragraph("You can't bluff. {why_not(refusal)}")
 }
 
 pub fn Page.answered(edit self, race: Race, exchange: Exchange) {
@@ -145,7 +177,7 @@ table departure(mood: Mood) -> Str {
 pub fn Page.burrow(edit self, race: Race) {
   @paragraph(departure(race.parting_mood(race.lap)))
   @paragraph("You put your nose in the burrow. It carries {facts(race.burrow.limit)}.")
-  for at, fact in race.inventions(race.lap) { @menu_item(at + 1, fact) }
+  for at, fact in race.sendable() { @menu_item(at + 1, fact) }
   @add("Send which? (numbers with spaces between, or none)")
 }
 

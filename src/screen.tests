@@ -134,7 +134,11 @@ test "each question has its own menu, and each remark before one is true" {
   for step in sample(each(0..sample_count)).steps {
     race = step.game.race
     :question(question) = race.turn() else continue
-    choices = menu(Style.all.map(style => Answer { topic: question.topic, style }))
+    var choices = menu(Style.all.map(style => Answer { topic: question.topic, style }))
+    if race.lap < 9 and not race.hare.doubts.is_empty() {
+      choices += " You can type bluff to explain away his latest doubt."
+    }
+
     printed = last_paragraph(step.page)
     if not question.is_check {
       expect printed == "HARE: {question.topic.question()} {choices} Invent something. (1, 2 or 3)"
