@@ -104,3 +104,68 @@ test "the rules explain bluffing, with the order of his checks" {
       + "the mood he left you in, and then asks his new questions."
   )
 }
+
+test "an excuse that was sent is backed up, and he never doubts that matter again" {
+  var game = game_after(7, "{start}, bluff, 2, 1, 2, 1, 1, 1")
+  expect game.play("4").contains(
+    "I drop every doubt about marriage, and I beg your pardon. That leaves no doubts. "
+      + "=== LAP 5 OF 9 === Doubts: 0 of 3 ==="
+  )
+  expect game.play("2, 1, 1, 1, 2").starts_with(
+    "YOU: All of it on an anniversary supper for my wife. HARE: Don't make me like you."
+  )
+  expect game.race.hare.standing().is_empty()
+}
+
+test "an excuse that she doesn't share is a second doubt, and the end of bluffing" {
+  var game = game_after(7, "{start}, bluff, 2, 1, 2, 1, 1, 1")
+  page = game.play("none")
+  expect page.count("BURROW:") == 2
+  expect page.contains("BURROW: He asked \"What made your legs")
+  expect page.contains("BURROW: He asked \"What is your family motto?")
+  expect page.contains(
+    "HARE: Hold on. On lap 3, as your excuse for marriage, you said \"We keep meaning to get up for "
+      + "the wedding, but it's so warm in bed.\" On lap 4, as your excuse for marriage, you said "
+      + "\"She married me. I never married her back.\" Well, which is it? That's a doubt. Your bluff "
+      + "has failed. === LAP 5 OF 9 === Doubts: 2 of 3 ==="
+  )
+  expect not page.contains(reminder)
+  expect_refusal(game, "One bluff has failed")
+}
+
+// Two doubts stand: one about the best friend, and then one over the cookery book and the memoirs.
+const two_doubts = "3, 3, 3, 1, 1, 1"
+
+test "a bluff takes on the latest doubt, and the next one takes on the doubt that's left" {
+  var game = game_after(7, two_doubts)
+  expect game.play("bluff").ends_with(excuse_menu(:question(:book)))
+  expect game.play("2, 3, 3, 1, 2 4").contains(
+    "I drop every doubt about your book, and I beg your pardon. That leaves 1 doubt. "
+      + "=== LAP 5 OF 9 === Doubts: 1 of 3 ==="
+  )
+  expect game.play("bluff").ends_with(excuse_menu(:question(:friend)))
+}
+
+test "a third doubt ends the race before he gets to the excuse" {
+  var game = game_after(7, "{two_doubts}, bluff, 2, 3, 3, 3")
+  page = game.play("2 4")
+  expect page.contains("about your first word") and page.contains("=== FOUND OUT ===")
+  expect not page.contains("I drop")
+
+  last_row = game.respond("").lines.split_where(line => line.starts_with("---")).last()
+    else panic("the record has rows")
+  expect flowing(last_row).starts_with("(Lap 3) | (Never asked.) (You bluff about your book.) |")
+}
+
+test "she has heard both answers of the doubt that she explained, and avoids both sides" {
+  var bluffer = Game.new(219, 2), other = Game.new(219, 2)
+  page = bluffer.play("1, 2, bluff, 1, 1, 3 4")
+  expect page.contains("I drop every doubt about siblings")
+  expect page.contains("=== LAP 3 OF 9 === Doubts: 0 of 3 ===")
+  legs = bluffer.race.exchange_about(:chat(:legs), :bottom) else panic("he asked her")
+  expect legs.said.answer.line().starts_with("They were made to measure") and legs.reason == :dodged
+
+  page_without = other.play("1, 2, 1, 3")
+  expect page_without.contains("Carrying my little brothers up to bed. There are nine.")
+  expect page_without.contains("=== LAP 3 OF 9 === Doubts: 2 of 3 ===")
+}

@@ -40,8 +40,8 @@ pub fn Game.respond(edit self, typed: Str) -> Page {
   // Only this lap's inventions and excuse can be sent.
   claim before Race.send(race, facts) { facts.all(fact => race.sendable().has(fact)) }
 
-  // Apart from his doubts, the page is given just what went through the burrow, so it has no more
-  // facts than the limit.
+  // Apart from what he shouts, the page is given just what went through the burrow, so it has no
+  // more facts than the limit.
   claim Page.twins_lap.calls.size <= 1
   claim before Page.twins_lap(_, sent, reply, _) {
     last Race.send(_, facts) returned carried and sent == facts and reply == carried
@@ -168,7 +168,7 @@ fn Game.choose_excuse(edit self, line: Str, edit page: Page) {
 }
 
 fn Game.send(edit self, line: Str, edit page: Page) {
-  earlier_doubts = @race.hare.doubts.size
+  her_lap = @race.lap + 1
   facts = typing.parse_facts(line, @race.sendable()) else {
     page.paragraph(
       "Nothing was sent. Type numbers from the list, each just once, or none, or help."
@@ -181,7 +181,7 @@ fn Game.send(edit self, line: Str, edit page: Page) {
     return
   }
 
-  page.twins_lap(facts, reply, @race.hare.doubts[earlier_doubts..])
+  page.twins_lap(facts, reply, @race.shouts_on(her_lap))
   if @race.turn() is not :over(_) { page.arrival(@race) }
 }
 

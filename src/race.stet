@@ -15,6 +15,9 @@ pub data Exchange {
   retraction: Retraction? = none,
 }
 
+// What the hare says loudly enough to be heard at the other end.
+pub type Shout = doubt(Doubt) | retraction(Retraction)
+
 pub type Ending = hare_drops | found_out
 
 pub type Turn = question(Question) | burrow | over(Ending)
@@ -273,6 +276,16 @@ fn Race.let_twin_answer(edit self, question: Question) {
 
 fn Race.exchanges_on(self, lap: Int) -> List<Exchange> {
   @exchanges.filter(exchange => exchange.said.lap == lap)
+}
+
+pub fn Race.shouts_on(self, lap: Int) -> List<Shout> {
+  var shouts = List<Shout>()
+  for exchange in @exchanges_on(lap) {
+    if exchange.doubt is some(doubt) { shouts.push(:doubt(doubt)) }
+    if exchange.retraction is some(retraction) { shouts.push(:retraction(retraction)) }
+  }
+
+  shouts
 }
 
 // The answers to the questions that were new on a lap.

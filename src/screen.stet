@@ -3,7 +3,7 @@ import unicode/wrapping
 import ./dialogue
 import ./hare { Doubt, doubts_to_be_sure }
 import ./itinerary { Question }
-import ./race { Ending, Exchange, Race, Refusal }
+import ./race { Ending, Exchange, Race, Refusal, Shout }
 import ./talk { Answer, Style, Topic }
 import ./twin { Habit, Mood }
 
@@ -181,8 +181,8 @@ pub fn Page.burrow(edit self, race: Race) {
   @add("Send which? (numbers with spaces between, or none)")
 }
 
-// What the player learns of the twin's lap: her reply, and the doubts that he comes back with.
-pub fn Page.twins_lap(edit self, sent: [Answer], reply: [Answer], doubts: [Doubt]) {
+// What the player learns of the twin's lap: her reply, and the doubts that he raises or drops.
+pub fn Page.twins_lap(edit self, sent: [Answer], reply: [Answer], shouts: [Shout]) {
   subjects = in_a_list(sent.map(fact => fact.topic.subject()))
   @paragraph(if sent.is_empty() { "You send nothing." } else { "You send word of {subjects}." })
   @add("Far away, a small voice says \"Already here,\" and there's some murmuring.")
@@ -190,10 +190,16 @@ pub fn Page.twins_lap(edit self, sent: [Answer], reply: [Answer], doubts: [Doubt
     @labeled("BURROW: ", "He asked \"{fact.topic.question()}\" I said \"{fact.line()}\"")
   }
 
-  for doubt in doubts {
+  for shout in shouts {
     @paragraph("The hare's voice carries up the field.")
-    @hare_says(dialogue.accusation(doubt))
-    @add("That's a doubt.")
+    match shout {
+      :doubt(doubt) => {
+        @hare_says(dialogue.accusation(doubt))
+        @add("That's a doubt.")
+        if doubt.is_over_excuses() { @add("Your bluff has failed.") }
+      }
+      :retraction(retraction) => @hare_says(dialogue.apology(retraction))
+    }
   }
 }
 
