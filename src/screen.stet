@@ -261,7 +261,12 @@ fn Page.new_story_items(edit self, label: Str, facts: [Answer], edit listed: Lis
 }
 
 fn Page.story_item(edit self, label: Str, fact: Answer) {
-  @labeled("  {label.pad_end(10)}", "About {fact.topic.subject()}: {fact.line()}")
+  heading: Text = match fact.topic {
+    :chat(chat) => "About {chat.subject}"
+    :excuse(issue) => "Excuse for {issue.subject()}"
+  }
+
+  @labeled("  {label.pad_end(10)}", "{heading}: {fact.line()}")
 }
 
 pub fn Page.ending(edit self, ending: Ending, doubts: Int) {
