@@ -1,4 +1,4 @@
-import ./playthrough { all_answers, sample, sample_count }
+import ./playthrough { all_answers, sample, sample_count, standing_after }
 import ./talk { Issue, Stance, conflict, dispute }
 
 fn doubt_over(earlier: Answer, later: Answer) -> Doubt {
@@ -106,10 +106,16 @@ test "he objects only over a doubt, and agrees only when both ends gave the same
     if exchange.doubt is some(doubt) {
       expect words == accusation(doubt)
       for said in [doubt.earlier, exchange.said] {
-        expect words.contains("On lap {said.lap}, about {said.answer.topic.subject()}, you said")
+        link = if said.answer.topic is :excuse(_) { "as" } else { "about" }
+        expect words.contains("On lap {said.lap}, {link} {said.answer.topic.subject()}, you said")
       }
     } else if race.exchanges[..at].any(past => past.said.answer == exchange.said.answer) {
-      expect agreements.has(words)
+      if exchange.said.answer.topic is :excuse(issue) {
+        doubts_left = standing_after(race.exchanges[..=at]).size
+        expect words == apology(Retraction { issue, doubts_left })
+      } else {
+        expect agreements.has(words)
+      }
     } else {
       expect words == exchange.said.answer.retort()
     }

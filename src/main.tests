@@ -62,13 +62,23 @@ test "the last line of a new race repeats that race" with scenarios {
 }
 
 test "a whole game is printed with no line left out, down to the end of the record" with scenarios {
-  seed = each(0..10)
+  seed = each(0, playthrough.first_bluffer) + each(0..10)
   played = playthrough.sample(seed)
   var game = copy played.steps[played.steps.size - 1].game
-  pages = [played.opening] + played.steps.map(step => step.page) + [game.finish()]
+  var pages: List<Page> = [played.opening], input: Text = ""
+  for step in played.steps {
+    if step.offer is some(offer) {
+      input += "bluff\n"
+      pages.push(offer)
+    }
+
+    input += "{step.typed}\n"
+    pages.push(step.page)
+  }
+
+  pages.push(game.finish())
   options = "--seed {seed} --limit {played.limit}"
   with_game(() => {
-    input = played.steps.map(step => "{step.typed}\n").join("")
     expect run_command(options, input: input).stdout
       == pages.flat_map(page => page.lines).join("\n") + "\n\nTo run this race again: {options}\n"
   })

@@ -3,15 +3,28 @@
 import random { Rng }
 import ./burrow { Limit }
 import ./game { Game }
+import ./hare { Doubt }
 import ./itinerary { Question }
-import ./race { Race }
+import ./race { Exchange, Race }
 import ./screen { Page }
 import ./talk { Answer, Issue, Matter, SmallTalk, Style, Topic, conflict }
+import ./twin { Reason }
 
-pub const sample_count = 80
+pub const sample_count = 160
+
+// The player bluffs now and then from this sample on, and never before it.
+pub const first_bluffer = 80
 
 // One line that was typed: the facts that it sent, the page that it brought, and the game after it.
-pub data Step { before: Race, typed: Text, sent: List<Answer>, page: Page, game: Game }
+// If the line is an excuse, the player typed "bluff" just before it, and that brought the offer.
+pub data Step {
+  before: Race,
+  offer: Page?,
+  typed: Text,
+  sent: List<Answer>,
+  page: Page,
+  game: Game,
+}
 
 pub data Playthrough { limit: Limit, opening: Page, steps: List<Step>, race: Race }
 
@@ -37,22 +50,77 @@ pub fn sample(seed: Int) -> Playthrough {
   while game.race.turn() is not :over(_) {
     before = copy game.race
     var sent = List<Answer>()
-    typed: Text = if before.turn() is :question(question) {
-      choose_style(before, question, edit rng).name
+    is_bluffing = seed >= first_bluffer
+      and before.bluff_refusal() is none
+      and (before.lap == 1 or rng.below(3) == 0)
+    offer: Page? = if is_bluffing { game.respond("bluff") } else { none }
+    typed: Text = if is_bluffing {
+      Style.all[rng.below(3)].name
+    } else if before.turn() is :question(question) {
+      is_reckless = seed >= first_bluffer and before.lap == 1
+      if is_reckless {
+        riskiest_style(before, question).name
+      } else {
+        choose_style(before, question, edit rng).name
+      }
     } else {
-      var numbers: List<Int> = [1, 2, 3]
+      facts = facts_to_send(before)
+      var numbers = List.filled_by(facts.size, at => at + 1)
       rng.shuffle(edit numbers)
-      numbers.truncate(rng.below(min(limit, 3) + 1))
-      sent = numbers.map(number => before.exchanges.last_items(3)[number - 1].said.answer)
+      numbers.truncate(rng.below(min(limit, facts.size) + 1))
+      sent = numbers.map(number => facts[number - 1])
       if numbers.is_empty() { "none" } else { numbers.map(number => "{number}").join(" ") }
     }
 
     page = game.respond(typed)
     expect game.race != before
-    steps.push(Step { before, typed, sent, page, game })
+    steps.push(Step { before, offer, typed, sent, page, game })
   }
 
   Playthrough { limit, opening, steps, race: game.race }
+}
+
+// What a burrow should offer: the last three pieces of small talk, and then any excuse of this lap.
+pub fn facts_to_send(race: Race) -> List<Answer> {
+  answers = race.hare.heard.filter(said => said.lap == race.lap).map(said => said.answer)
+  answers.filter(answer => not answer.is_excuse()).last_items(3)
+    + answers.filter(answer => answer.is_excuse())
+}
+
+// The doubts that should stand after these exchanges, going by the ticket's words. It doesn't ask
+// the hare what he has dropped.
+pub fn standing_after(exchanges: [Exchange]) -> List<Doubt> {
+  var standing = List<Doubt>()
+  for at, exchange in exchanges {
+    if exchange.doubt is some(doubt) { standing.push(doubt) }
+    :excuse(issue) = exchange.said.answer.topic else continue
+    if exchanges[..at].any(past => past.said.answer == exchange.said.answer) {
+      standing.retain(doubt => issue_of(doubt.earlier.answer, doubt.later.answer) != issue)
+    }
+  }
+
+  standing
+}
+
+// What a doubt over these two answers should be about.
+pub fn issue_of(a: Answer, b: Answer) -> Issue {
+  if a.topic is :excuse(issue) { return issue }
+  if a.topic is :chat(chat) and b.topic == a.topic { return :question(chat) }
+  :matter(
+    Matter.all.first_where(matter => a.stance() == :yes(matter) or b.stance() == :yes(matter))
+      else panic("they don't conflict")
+  )
+}
+
+// A doubt on lap 1 is rare, unless the player looks for one.
+fn riskiest_style(race: Race, question: Question) -> Style {
+  answers = Style.all.map(style => Answer { topic: question.topic, style })
+  answers.max_by(
+    answer => (
+      race.hare.heard.any(past => conflict(past.answer, answer)),
+      answer.stance() is not none,
+    )
+  )?.style else panic("there are three styles")
 }
 
 // Usually stays clear of all that the hare has heard, and says what the twin would.
@@ -70,7 +138,7 @@ fn choose_style(race: Race, question: Question, edit rng: Rng) -> Style {
 }
 
 test "the samples reach every lap, with every kind of answer, message and ending" {
-  races = List.filled_by(sample_count, seed => sample(seed).race)
+  races = List.filled_by(first_bluffer, seed => sample(seed).race)
   exchanges = races.flat_map(race => race.exchanges)
   for lap in 2..=9 {
     expect exchanges.any(exchange => exchange.said.lap == lap and exchange.doubt is not none)
@@ -90,4 +158,34 @@ test "the samples reach every lap, with every kind of answer, message and ending
   for lap in [8, 9] {
     expect races.any(race => race.lap == lap and race.hare.is_sure())
   }
+}
+
+test "the samples have bluffs on every lap that allows one, with every outcome" {
+  races = List.filled_by(sample_count - first_bluffer, at => sample(first_bluffer + at).race)
+  hers = races
+    .flat_map(race => race.exchanges)
+    .filter(exchange => exchange.said.answer.is_excuse() and exchange.said.end == :bottom)
+  for lap in [2, 4, 6, 8] { expect hers.any(exchange => exchange.said.lap == lap) }
+  for reason in [Reason.knew, Reason.habit] {
+    for left in 0..=1 {
+      expect hers.any(
+        exchange => exchange.reason == reason and exchange.retraction?.doubts_left == left
+      )
+    }
+  }
+
+  // Two bluffs work in one race, and he drops two doubts at once.
+  expect races.any(race => race.hare.explained.size >= 2)
+  expect races.any(
+    race => race.hare.doubts.size - race.hare.standing().size > race.hare.explained.size
+  )
+
+  // A race is won after three doubts, and after a failed bluff. One is lost by a failed bluff, and
+  // one before he has checked the excuse.
+  won = races.filter(race => race.turn() == :over(:hare_drops))
+  expect won.any(race => race.hare.doubts.size >= 3)
+  expect won.any(race => race.hare.doubts.any(doubt => doubt.is_over_excuses()))
+  lost = races.filter(race => race.hare.is_sure())
+  expect lost.any(race => race.hare.doubts.last()?.is_over_excuses() == true)
+  expect lost.any(race => race.hare.heard.count(said => said.answer.is_excuse()) % 2 == 1)
 }

@@ -1,5 +1,8 @@
 // These tests set each page of the sample games beside what really happened in the race.
-import ./playthrough { Step, all_answers, flowing, sample, sample_count }
+import ./hare { Retraction }
+import ./playthrough {
+  Step, all_answers, facts_to_send, flowing, issue_of, sample, sample_count, standing_after,
+}
 import ./twin { Twin }
 
 fn spoken_habit(twin: Twin) -> Text {
@@ -38,13 +41,20 @@ fn news_of_her_lap(step: Step, limit: Int) -> Text {
     news += " BURROW: He asked \"{answer.topic.question()}\" I said \"{answer.line()}\""
   }
 
-  for doubt in hers.filter_map(exchange => exchange.doubt) {
-    news += " The hare's voice carries up the field. HARE: {dialogue.accusation(doubt)}"
-    news += " That's a doubt."
+  var doubts = standing_after(step.before.exchanges).size
+  for at, exchange in hers {
+    doubts = standing_after(step.before.exchanges + hers[..=at]).size
+    if exchange.doubt is some(doubt) {
+      news += " The hare's voice carries up the field. HARE: {dialogue.accusation(doubt)}"
+      news += " That's a doubt."
+      if exchange.question.topic is :excuse(_) { news += " Your bluff has failed." }
+    } else if exchange.question.topic is :excuse(issue) {
+      apology = dialogue.apology(Retraction { issue, doubts_left: doubts })
+      news += " The hare's voice carries up the field. HARE: {apology}"
+    }
   }
 
-  if race.hare.is_sure() { return "{news} === FOUND OUT ===" }
-  doubts = race.exchanges.count(exchange => exchange.doubt is not none)
+  if doubts == 3 { return "{news} === FOUND OUT ===" }
   "{news} === LAP {step.before.lap + 2} OF 9 === Doubts: {doubts} of 3 === "
     + "Bramble goes {spoken_habit(race.twin)}."
 }
@@ -97,7 +107,7 @@ test "the ending says who won, and how many doubts he had" {
   last = sample(each(0..sample_count)).steps.last() else panic("a race has turns")
   page = flowing(last.page.lines)
   words = ["He hasn't one doubt", "just one odd thing", "Something is wrong with you", "TWO of you"]
-  doubts = last.game.race.exchanges.count(exchange => exchange.doubt is not none)
+  doubts = standing_after(last.game.race.exchanges).size
   expect words.filter(phrase => page.contains(phrase)) == [words[doubts]]
   expect page.contains("=== YOU WIN ===") == (doubts < 3)
 }
@@ -130,12 +140,43 @@ fn last_paragraph(page: Page) -> Text {
   flowing(page.lines[blank..])
 }
 
+fn may_bluff(race: Race) -> Bool {
+  excuses = race.exchanges.filter(exchange => exchange.said.answer.is_excuse())
+  race.turn() is :question(_)
+    and race.lap < 9
+    and not standing_after(race.exchanges).is_empty()
+    and excuses.all(excuse => excuse.said.lap < race.lap and excuse.doubt is none)
+}
+
+test "bluff brings the latest standing doubt and its excuses when it's allowed, and else nothing" {
+  for step in sample(each(0..sample_count)).steps {
+    race = step.game.race
+    if race.turn() is :over(_) { break }
+    var game = copy step.game
+    page = game.respond("bluff")
+    expect game.race == race and page.lines.all(line => line.size <= width)
+    if not may_bluff(race) {
+      expect game == step.game and flowing(page.lines).starts_with("You can't bluff.")
+      expect flowing(page.lines).ends_with(prompt_after(step))
+      continue
+    }
+
+    doubt = standing_after(race.exchanges).last() else panic("a doubt stands")
+    issue = issue_of(doubt.earlier.answer, doubt.later.answer)
+    expect flowing(page.lines)
+      == "You think fast. His doubt is about {issue.subject()}, and this is what he heard. "
+        + "{dialogue.quotation(doubt.earlier)} {dialogue.quotation(doubt.later)} You could say: "
+        + menu(Style.all.map(style => Answer { topic: :excuse(issue), style }))
+        + " Which excuse? (1, 2 or 3, or none)"
+  }
+}
+
 test "each question has its own menu, and each remark before one is true" {
   for step in sample(each(0..sample_count)).steps {
     race = step.game.race
     :question(question) = race.turn() else continue
     var choices = menu(Style.all.map(style => Answer { topic: question.topic, style }))
-    if race.lap < 9 and not race.hare.doubts.is_empty() {
+    if may_bluff(race) {
       choices += " You can type bluff to explain away his latest doubt."
     }
 
@@ -157,12 +198,12 @@ test "each question has its own menu, and each remark before one is true" {
   }
 }
 
-test "the burrow offers this lap's inventions, and gives the mood in which he will check them" {
+test "the burrow offers this lap's inventions and excuse, and gives the mood he'll check them in" {
   played = sample(each(0..sample_count))
   for at, step in played.steps {
     if step.game.race.turn() is not :burrow { continue }
     so_far = step.game.race.exchanges
-    offered = menu(so_far.last_items(3).map(exchange => exchange.said.answer))
+    offered = menu(facts_to_send(step.game.race))
     room = played.limit.with_noun("fact", "facts")
     expect last_paragraph(step.page)
       .starts_with("You put your nose in the burrow. It carries {room}. {offered} Send which?")
@@ -192,6 +233,11 @@ test "the rules give the habit that she has, with the explanation that fits it" 
   expect told.size == 3
 }
 
+fn story_line(fact: Answer) -> Text {
+  if fact.topic is :excuse(issue) { return "Excuse for {issue.subject()}: {fact.line()}" }
+  "About {fact.topic.subject()}: {fact.line()}"
+}
+
 test "the story has the player's answers, then her replies, then what he quoted, and no more" {
   played = sample(each(0..sample_count))
   var sent = List<Answer>()
@@ -210,13 +256,13 @@ test "the story has the player's answers, then her replies, then what he quoted,
         "not sent"
       }
 
-      story += " {label} About {fact.topic.subject()}: {fact.line()}"
+      story += " {label} {story_line(fact)}"
     }
 
     for message in race.burrow.messages.filter(message => message.direction == :from_twin) {
       for fact in message.facts {
         if mine.any(exchange => exchange.said.answer == fact) { continue }
-        story += " from her About {fact.topic.subject()}: {fact.line()}"
+        story += " from her {story_line(fact)}"
       }
     }
 
@@ -224,7 +270,7 @@ test "the story has the player's answers, then her replies, then what he quoted,
       .filter_map(exchange => exchange.doubt)
       .flat_map(doubt => [doubt.earlier, doubt.later])
     for said in quotations.filter(said => said.end == :bottom) {
-      item = "About {said.answer.topic.subject()}: {said.answer.line()}"
+      item = story_line(said.answer)
       if not story.contains(item) { story += " quoted {item}" }
     }
 
@@ -250,7 +296,7 @@ test "the story has each answer that a page has shown as said, just once, and no
     for answer in answers {
       times = if told.has(answer) { 1 } else { 0 }
       expect story.count(answer.line()) == times
-      expect story.count("About {answer.topic.subject()}: {answer.line()}") == times
+      expect story.count(story_line(answer)) == times
     }
   }
 }

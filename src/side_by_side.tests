@@ -1,5 +1,5 @@
 import ./game { Game }
-import ./playthrough { flowing, sample, sample_count }
+import ./playthrough { Step, first_bluffer, flowing, sample, sample_count }
 import ./talk { Style }
 
 // Plays up to `turns` turns in one style, with a burrow that carries everything. A player who is
@@ -57,6 +57,10 @@ test "the two answers to a question face each other" {
 
 fn expected_question(race: Race, lap: Int, question: Question) -> Text {
   var text: Text = "(Lap {lap})"
+  if question.topic is :excuse(issue) and lap % 2 == 1 {
+    return "{text} (You bluff about {issue.subject()}.)"
+  }
+
   if dialogue.remark(race, question) is some(remark) { text += " HARE: {remark}" }
   "{text} HARE: {dialogue.asking(question)}"
 }
@@ -93,8 +97,15 @@ test "the record has each topic once, with the true lap and reason, wherever the
   steps = sample(seed).steps
   for step in [steps[seed % steps.size], steps[steps.size - 1]] {
     var game = copy step.game, topics = List<Topic>()
-    for exchange in game.race.exchanges { topics.push_unique(exchange.said.answer.topic) }
-    if game.race.turn() is :question(waiting) { topics.push_unique(waiting.topic) }
+    for lap in 1..=game.race.lap {
+      var on_lap =
+        game.race.hare.heard.filter(said => said.lap == lap).map(said => said.answer.topic)
+      if lap == game.race.lap and game.race.turn() is :question(waiting) {
+        on_lap.push(waiting.topic)
+      }
+
+      for topic in on_lap.filter(topic => topic is :chat(_)) + on_lap { topics.push_unique(topic) }
+    }
 
     blocks = game.respond("quit").lines.split_where(line => line.starts_with("---"))[1..]
     expect blocks.map(rows => flowing(rows.map(row => "{row[..38]}")))
@@ -130,22 +141,40 @@ fn hares_speeches(lines: [Text]) -> List<Text> {
   speeches
 }
 
+// What carries up the field before he arrives was said to her.
+fn said_to_player(step: Step) -> List<Text> {
+  lines = step.page.lines
+  if step.before.turn() is not :burrow { return hares_speeches(lines) }
+  arrival =
+    lines.find_where(line => line.starts_with("===")) else panic("a lap or an ending follows")
+  hares_speeches(lines[arrival..])
+}
+
+fn speeches_in_players_column(step: Step) -> List<Text> {
+  var game = copy step.game
+  rows = game.respond("quit").lines.filter(line => line.contains(" |"))
+  hares_speeches(rows.map(row => "{row[..38]}"))
+}
+
 test "wherever the player stops, their column has just what the hare had said to them on screen" {
   playthrough = sample(each(0..20))
   var heard = hares_speeches(playthrough.opening.lines)
   for step in playthrough.steps {
-    // What carries up the field before he arrives was said to her.
-    lines = step.page.lines
-    arrival = if step.before.turn() is :burrow {
-      lines.find_where(line => line.starts_with("===")) else panic("a lap or an ending follows")
-    } else {
-      0
-    }
+    heard += said_to_player(step)
+    expect speeches_in_players_column(step) == heard
+  }
+}
 
-    heard += hares_speeches(lines[arrival..])
-    var game = copy step.game
-    rows = game.respond("quit").lines.filter(line => line.contains(" |"))
-    expect hares_speeches(rows.map(row => "{row[..38]}")) == heard
+// After a bluff he repeats the waiting question, and the excuse's row comes last in its lap. So
+// this asks for the same speeches as the test above, but not for their order or how often they
+// come.
+test "wherever a player who bluffs stops, their column has just what the hare had said to them" {
+  playthrough = sample(first_bluffer + each(0..20))
+  var heard = Set.of(hares_speeches(playthrough.opening.lines))
+  for step in playthrough.steps {
+    if step.offer is some(offer) { expect hares_speeches(offer.lines).is_empty() }
+    heard.extend(said_to_player(step))
+    expect Set.of(speeches_in_players_column(step)) == heard
   }
 }
 
