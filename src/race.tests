@@ -1,5 +1,8 @@
+import codec
+import sha256
 import ./burrow { TooManyFacts }
-import ./playthrough { sample, sample_count }
+import ./playthrough { first_bluffer, issue_of, sample, sample_count, standing_after }
+import ./talk { Issue, conflict }
 
 fn harmless_style(topic: Topic) -> Style {
   Style.all.first_where(style => Answer { topic, style }.stance() is none)
@@ -199,4 +202,78 @@ test "an excuse isn't sent back, however much room there is" {
   _ = race.answer(:grand)
   expect race.send(race.inventions(1)).map(fact => fact.is_excuse()) == [false, false]
   expect race.excuse_on(2) is not none
+}
+
+test "he raises and drops just the doubts that the rules call for, and three standing end the race" {
+  race = sample(each(0..sample_count)).race
+  var explained = List<Issue>()
+  for at, exchange in race.exchanges {
+    expect standing_after(race.exchanges[..at]).size < 3
+    (answer, heard) = (exchange.said.answer, race.hare.heard[..at])
+    is_repeat = heard.any(past => past.answer == answer)
+    against = heard.last_where(
+      past => conflict(past.answer, answer)
+        and (past.answer.topic == answer.topic or not explained.has(issue_of(past.answer, answer)))
+    )
+    expect exchange.doubt?.earlier == if is_repeat { none } else { against }
+
+    if is_repeat and answer.topic is :excuse(issue) {
+      explained.push(issue)
+      doubts_left = standing_after(race.exchanges[..=at]).size
+      expect exchange.retraction == Retraction { issue, doubts_left }
+    } else {
+      expect exchange.retraction is none
+    }
+  }
+
+  expect race.hare.standing() == standing_after(race.exchanges)
+  expect (race.turn() == :over(:found_out)) == (race.hare.standing().size == 3)
+}
+
+test "her excuse is her habit's whichever one the player gave, unless they sent it" {
+  steps = sample(each(first_bluffer..sample_count)).steps
+  for step in steps.filter(step => step.offer is not none) {
+    var hers = List<Answer?>()
+    for mine in Style.all {
+      var race = copy step.before
+      _ = race.bluff(mine)
+      while race.turn() is :question(question) {
+        _ = race.answer(
+          race.exchange_about(question.topic, :bottom)?.said.answer.style
+            else harmless_style(question.topic)
+        )
+      }
+
+      if race.hare.is_sure() { break }
+      (lap, usual) = (race.lap, race.twin.habit.style_for(race.parting_mood(race.lap)))
+      _ = race.send(race.inventions(lap).first_items(race.burrow.limit))
+      excuse = race.excuse_on(lap + 1)?.said.answer
+      expect excuse is none or excuse?.style == usual
+      hers.push(excuse)
+    }
+
+    expect hers.all(excuse => excuse == hers[0])
+  }
+}
+
+fn in_brief(said: Remembered) -> Text {
+  :chat(chat) = said.answer.topic else panic("nobody bluffed")
+  "{said.lap} {chat.name} {said.answer.style.name}"
+}
+
+// The digest was taken from the last version of the game that had no bluffing.
+test "a race with no bluff has the questions, answers, doubts and ending that it always had" {
+  var history: Text = ""
+  for seed in 0..first_bluffer {
+    race = sample(seed).race
+    for exchange in race.exchanges {
+      quoted = exchange.doubt.map(doubt => in_brief(doubt.earlier)) else "no doubt"
+      history += "{exchange.question.mood.name}, {in_brief(exchange.said)}, {quoted}\n"
+    }
+
+    history += if race.turn() == :over(:hare_drops) { "won\n" } else { "lost\n" }
+  }
+
+  expect codec.hex(sha256.sha256(history))
+    == "884a8518d0262a273026cd5694db5464f8d5064504ef2c01a2463bf62a945638"
 }
