@@ -137,6 +137,8 @@ pub fn Game.finish(edit self) -> Page {
 }
 
 fn Game.answer(edit self, line: Str, edit page: Page) {
+  proved require not @is_choosing_excuse
+
   style = typing.parse_style(line) else {
     page.paragraph("The hare waits. Type 1, 2 or 3, or help.")
     return

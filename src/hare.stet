@@ -47,6 +47,14 @@ pub fn Hare.new() -> Hare { Hare {} }
 
 // The doubts that he hasn't dropped, in the order that he raised them.
 pub fn Hare.standing(self) -> List<Doubt> {
+  // No doubt is dropped without the same excuse for it from both ends, and none is made up.
+  claim every doubt in @doubts {
+    result.has(doubt) or has_matching_excuses(@heard, doubt.issue)
+  }
+
+  claim every doubt in result { @doubts.has(doubt) and not @explained.has(doubt.issue) }
+  claim if @heard.all(said => not said.answer.is_excuse()) { result == @doubts }
+
   @doubts.filter(doubt => not @explained.has(doubt.issue))
 }
 

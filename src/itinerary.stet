@@ -35,7 +35,13 @@ table Round | has_dull_topic: Bool | first_clue: Clue | second_clue: Clue {
   closing   | false                | :other_mood      | :other_mood
 }
 
+pub spec fn is_small_talk(question: Question) -> Bool {
+  question.topic is :chat(_) and question.explains is none
+}
+
 pub fn deal(edit rng: Rng) -> List<Lap> {
+  claim every lap in result { lap.questions.all(question => is_small_talk(question)) }
+
   var deck = copy SmallTalk.all[..]
   rng.shuffle(edit deck)
 

@@ -2,7 +2,7 @@
 import random
 import ./burrow { Burrow, Limit, Message }
 import ./hare { Doubt, End, Hare, Remembered, Retraction }
-import ./itinerary { Lap, Question }
+import ./itinerary { Lap, Question, is_small_talk }
 import ./talk { Answer, Style, Topic }
 import ./twin { Habit, Mood, Reason, Reply, Twin, follows_from }
 
@@ -72,8 +72,20 @@ pub type Race {
   claim every exchange in @exchanges {
     exchange.said.answer.topic == exchange.question.topic
       and exchange.said.lap <= @laps.size
-      and (@laps[exchange.said.lap - 1].questions.has(exchange.question)
-        or asks_about_a_doubt(exchange.question, @hare.doubts))
+      and if is_small_talk(exchange.question) {
+        @laps[exchange.said.lap - 1].questions.has(exchange.question)
+      } else {
+        asks_about_a_doubt(exchange.question, @hare.doubts)
+      }
+  }
+
+  claim every lap in @laps { lap.questions.all(question => is_small_talk(question)) }
+
+  // She's asked for each excuse at most once.
+  claim every at, exchange in @exchanges {
+    if exchange.said.end == :bottom and exchange.said.answer.is_excuse() {
+      not twin_was_asked(@exchanges[..at], exchange.question.topic)
+    }
   }
 
   // Nothing that was said or sent is ever changed or lost.
@@ -88,7 +100,15 @@ pub type Race {
   }
 
 spec fn asks_about_a_doubt(question: Question, doubts: [Doubt]) -> Bool {
-  question.explains is some(doubt) and doubts.has(doubt) and question.topic == :excuse(doubt.issue)
+  question.explains is some(doubt)
+    and doubts.has(doubt)
+    and question.topic == :excuse(doubt.issue)
+    and not doubt.earlier.answer.is_excuse()
+    and not doubt.later.answer.is_excuse()
+}
+
+spec fn twin_was_asked(exchanges: [Exchange], topic: Topic) -> Bool {
+  exchanges.any(exchange => exchange.question.topic == topic and exchange.said.end == :bottom)
 }
 
 spec fn reached_twin(exchanges: [Exchange], messages: [Message]) -> [Answer] {
@@ -110,8 +130,46 @@ spec fn heard_by_twin(exchange: Exchange) -> [Answer] {
   to_explain + [exchange.said.answer] + against
 }
 
+proof fn one_more_exchange(exchanges: [Exchange], exchange: Exchange, messages: [Message]) {
+  claim every fact: Answer {
+    reached_twin(exchanges + [exchange], messages).has(fact)
+      == (reached_twin(exchanges, messages).has(fact) or heard_by_twin(exchange).has(fact))
+  }
+}
+
 spec fn sent_to_twin(message: Message) -> [Answer] {
   if message.direction == :to_twin { message.facts } else { [] }
+}
+
+// Her excuse is one that had been sent to her, or else it's her habit's. So nothing else that the
+// player said can sway it, however it reached her.
+pub proof fn her_excuse_is_sent_or_her_own(race: Race, at: Size) {
+  require at < race.exchanges.size
+  require race.exchanges[at].said.end == :bottom and race.exchanges[at].said.answer.is_excuse()
+
+  spec hers = race.exchanges[at]
+  spec sent = race.burrow.messages[..hers.said.lap - 1].flat_map(message => sent_to_twin(message))
+  claim if sent.any(fact => fact.topic == hers.question.topic) {
+    sent.has(hers.said.answer)
+  } else {
+    hers.said.answer.style == race.twin.habit.style_for(hers.question.mood)
+  }
+
+  prove every past in race.exchanges[..at] {
+    heard_by_twin(past).all(fact => fact.topic != hers.question.topic)
+  }
+
+  known = reached_twin(race.exchanges[..at], race.burrow.messages[..hers.said.lap - 1])
+  prove every fact: Answer {
+    if fact.topic == hers.question.topic { known.has(fact) == sent.has(fact) }
+  }
+
+  if hers.reason is some(reason) {
+    reply = Reply { answer: hers.said.answer, reason }
+    twin.excuse_is_known_or_usual(
+      reply, known, race.twin.habit, hers.question.topic, hers.question.mood,
+    )
+  }
 }
 
 pub fn Race.new(seed: Int, limit: Limit) -> Race {
@@ -164,7 +222,9 @@ pub fn Race.bluff(edit self, style: Style) -> Exchange {
   require @bluff_refusal() is none
 
   claim @exchanges == old @exchanges + [result]
-  claim result.question.explains == old @hare.standing().last()
+  claim old @hare.standing().last() is some(doubt)
+    and result.question
+      == Question { topic: :excuse(doubt.issue), mood: old @parting_mood(@lap), explains: doubt }
   claim result.said.end == :top and result.said.answer.style == style
   claim result.said.lap == @lap and result.reason is none
   claim identical(@twin, old @twin) and identical(@burrow, old @burrow)
@@ -185,7 +245,11 @@ fn Race.let_player_answer(edit self, question: Question, style: Style) -> Exchan
 
 spec fn Race.may_ask(self, question: Question) -> Bool {
   @lap <= @laps.size
-    and (@laps[@lap - 1].questions.has(question) or asks_about_a_doubt(question, @hare.doubts))
+    and if is_small_talk(question) {
+      @laps[@lap - 1].questions.has(question)
+    } else {
+      asks_about_a_doubt(question, @hare.doubts)
+    }
 }
 
 // Sends facts to the twin, and plays her whole lap. Returns the facts that she sends back, which
@@ -223,12 +287,11 @@ pub fn Race.send(edit self, facts: [Answer]) -> List<Answer> {
     }
   }
 
-  var unchecked = @excuse_on(@lap)
   @run_to_twin(facts)
   while @turn() is :question(question) {
     // He checks an excuse after the player's inventions, and before his new questions.
-    if not question.is_check and unchecked.take() is some(excuse) {
-      @let_twin_answer(Question { ..excuse.question, is_check: true })
+    if not question.is_check and @excuse_to_check() is some(check) {
+      @let_twin_answer(check)
     } else {
       @answered += 1
       @let_twin_answer(question)
@@ -236,6 +299,17 @@ pub fn Race.send(edit self, facts: [Answer]) -> List<Answer> {
   }
 
   if @hare.is_sure() { [] } else { @run_to_player() }
+}
+
+// Asks about the player's excuse of a lap ago, until the twin has given hers.
+fn Race.excuse_to_check(self) -> Question? {
+  claim if result is some(question) {
+    asks_about_a_doubt(question, @hare.doubts) and not twin_was_asked(@exchanges, question.topic)
+  }
+
+  mine = try @excuse_on(@lap - 1)
+  if @exchange_about(mine.question.topic, :bottom) is not none { return none }
+  Question { ..mine.question, is_check: true }
 }
 
 fn Race.run_to_twin(edit self, facts: [Answer]) {
@@ -254,6 +328,16 @@ fn Race.run_to_player(edit self) -> List<Answer> {
 
 fn Race.let_twin_answer(edit self, question: Question) {
   proved require @may_ask(question)
+  proved require is_small_talk(question) or not twin_was_asked(@exchanges, question.topic)
+
+  claim @lap == old @lap and identical(@burrow, old @burrow)
+  claim @exchanges.size == (old @exchanges).size + 1
+  claim @exchanges.last() is some(added) and added.said.lap == @lap and added.said.end == :bottom
+
+  // The count that he gives is of the doubts that then stand.
+  claim if @exchanges.last()?.retraction is some(retraction) {
+    retraction.doubts_left == @hare.standing().size and @hare.explained.has(retraction.issue)
+  }
 
   reply = @twin.reply(question.topic, question.mood)
   spec known = reached_twin(@exchanges, @burrow.messages)
@@ -262,7 +346,8 @@ fn Race.let_twin_answer(edit self, question: Question) {
   said = Remembered { lap: @lap, end: :bottom, answer: reply.answer }
   doubt = @hare.listen(said)
   retraction = if question.topic is :excuse(issue) { @hare.relent(issue) } else { none }
-  @exchanges.push(Exchange { question, said, reason: reply.reason, doubt, retraction })
+  exchange = Exchange { question, said, reason: reply.reason, doubt, retraction }
+  @exchanges.push(exchange)
 
   // What he quoted in asking can't have swayed her, since an excuse takes no side.
   if question.explains is some(quoted) {
@@ -272,6 +357,8 @@ fn Race.let_twin_answer(edit self, question: Question) {
 
   @twin.learn(reply.answer)
   if doubt is some(raised) { @twin.learn(raised.earlier.answer) }
+  prove @twin.knows == old @twin.knows + heard_by_twin(exchange)
+  proof one_more_exchange(old @exchanges, exchange, @burrow.messages)
 }
 
 fn Race.exchanges_on(self, lap: Int) -> List<Exchange> {

@@ -80,6 +80,23 @@ pub proof fn same_facts_same_reply(
   claim follows_from(reply, known, twin.habit, topic, mood)
 }
 
+// She never has to dodge an excuse, since it takes no side.
+pub proof fn excuse_is_known_or_usual(
+  reply: Reply,
+  known: [Answer],
+  habit: Habit,
+  topic: Topic,
+  mood: Mood,
+) {
+  require topic is :excuse(_) and follows_from(reply, known, habit, topic, mood)
+
+  claim if known.any(fact => fact.topic == topic) {
+    known.has(reply.answer)
+  } else {
+    reply.answer.style == habit.style_for(mood)
+  }
+}
+
 spec fn steps_round_menu(from: Style, to: Style) -> Int { (Int(to) - Int(from) + 3) % 3 }
 
 pub fn Twin.reply(self, topic: Topic, mood: Mood) -> Reply {
