@@ -157,6 +157,8 @@ fn Game.offer_excuses(edit self, edit page: Page) {
 }
 
 fn Game.choose_excuse(edit self, line: Str, edit page: Page) {
+  proved require @is_choosing_excuse
+
   if typing.parse_style(line) is some(style) {
     @is_choosing_excuse = false
     exchange = @race.bluff(style)

@@ -219,7 +219,7 @@ pub fn Race.latest_doubt(self) -> Doubt { @hare.standing().last() else panic("no
 
 // Gives the player's excuse for the latest doubt. The question that was waiting still is.
 pub fn Race.bluff(edit self, style: Style) -> Exchange {
-  require @bluff_refusal() is none
+  proved require @bluff_refusal() is none
 
   claim @exchanges == old @exchanges + [result]
   claim old @hare.standing().last() is some(doubt)
