@@ -2,7 +2,7 @@
 
 A comedy for the terminal. You and your twin Bramble pose as one hedgehog at opposite ends of a
 field, and the hare who runs between you likes to chat. Whatever he asks at one end, he may ask again
-at the other. Keep your story straight for nine laps and he drops. Give him three doubts and you're
+at the other. Keep your story straight for nine laps and he drops. Let three doubts stand and you're
 found out. Either way, you then see both conversations side by side.
 
     HARE: Who was your first coach?
@@ -14,6 +14,10 @@ You invent three answers each time he stops, and the burrow carries only two fac
 the rest in a style that depends on his mood, and you work out what she said from his remarks. The
 game explains all of this when it starts.
 
+You can also bluff your way out of a doubt ("She married me. I never married her back."). He asks
+Bramble about it on the next lap, and drops it if she gives the same excuse. If she doesn't, he has
+another.
+
 ## Running it
 
     stet build
@@ -22,41 +26,52 @@ game explains all of this when it starts.
     tmp/main --seed 7 --limit 1    # the same race, with a narrower burrow, which is much harder
 
 Answer with a number or a style, as in `2` or `cosy`. At the burrow, type the facts to send, as in
-`1 3`, or `none`. `story` lists your answers so far, and those of Bramble's that she has sent or the
-hare has quoted. `help` repeats the rules, and `quit` ends the race.
+`1 3`, or `none`. While a doubt stands, `bluff` offers three excuses for the latest one, and `none`
+backs out. `story` lists your answers so far, and those of Bramble's that she has sent or the hare has
+quoted. `help` repeats the rules, and `quit` ends the race.
 
 ## What's proved
 
-These hold on every lap of every race.
+These hold on every lap of every race. An excuse counts as an answer.
 
 - Bramble knows just her own answers, answers that the hare quoted to her, and facts that were sent
   to her. Each answer that she gives follows from her habit, the question, his mood, and what had
-  reached her by then. The questions, the moods and her habit are fixed before the race.
+  reached her by then. The small talk, his mood for each question of it, and her habit are fixed
+  before the race.
 - She repeats a known answer to the question. Otherwise she follows her habit, or if that would
   conflict with what she knows, takes the next style on the menu that wouldn't. The reason that's
   kept with her answer is the true one.
+- Her excuse is one that had been sent to her, if any had for that thing. Otherwise it's the one that
+  her habit gives for the mood that he asks in, whatever else she has heard.
 - Each of the hare's doubts holds two answers that were really given and that conflict: two answers
-  to one question, or opposite sides of one matter. He doubts every new answer that conflicts with an
-  earlier one, over the latest such answer, and never doubts an answer that he has heard before.
+  to one question, or opposite sides of one matter. An excuse conflicts only with a different excuse
+  for the same thing. He doubts every new answer that conflicts with an earlier one about something
+  that hasn't been explained, over the latest such answer. He doubts no other, and never one that he
+  has heard before.
+- A doubt is about a question if both answers are to it, and otherwise about the matter that they
+  disagree on. It stops counting only if both ends have really given the same excuse for that question
+  or matter. When he drops it, the number that he keeps as left is the number that then stand.
 - No message through the burrow, either way, has more facts than the limit, and nor do a message and
   its reply together. The limit is the one from the command line, and never changes. Her reply has
-  only what she invented on that lap.
-- A line that's read as an answer, or as facts that fit the burrow, is played as just that. Any other
-  line leaves the race as it was. No line but `quit` cuts a race short, and only `none` sends an
-  empty message.
+  only what she invented on that lap, and never an excuse.
+- A line that's read as an answer, or as facts that fit the burrow, is played as just that. While the
+  excuses are on offer, it's played as the excuse for the latest standing doubt. Any other line leaves
+  the race as it was, and that includes `bluff` and backing out. No line but `quit` cuts a race short,
+  and only `none` sends an empty message.
 - No answer or message is changed or lost from the race's history.
 - The answers that are picked for `story` are those that the player gave, those that she sent and
   those in the hare's doubts. None of them is left out, and no other is picked.
 
 The proofs stop short of the printed words. The code that prints her reply is proved to be given just
-what the burrow carried, along with the doubts that he shouts up the field. Choosing those doubts, and
-what it prints, are only tested. The proofs also take two tables as given: the side that each answer
-takes, and the style that each habit gives for each mood.
+what the burrow carried, along with what he shouts up the field as he raises or drops a doubt. Choosing
+those shouts, and what it prints, are only tested. The proofs also take two tables as given: the side
+that each answer takes, and the style that each habit gives for each mood.
 
 ## What's only tested
 
-Most of these are tested on 80 sample games. Between them they have limits of 1, 2, 3 and 5, a doubt
-on each lap from 2 to 9, and every ending.
+Most of these are tested on 160 sample games, in half of which the player may bluff. Between them they
+have limits of 1, 2, 3 and 5, a doubt on each lap from 2 to 9, a bluff on each lap that allows one, and
+every ending.
 
 - That the printed reply is the one that she sent, and that no other answer of hers is given away.
 - That the limit, the habit, the lap, the number of doubts and the ending are printed truly.
@@ -64,16 +79,22 @@ on each lap from 2 to 9, and every ending.
 - That his remarks and the mood that he leaves in are true, and that each hint leads to one answer.
   Questions, hints and the sides that answers take are checked by key words, so new wording needs a
   reader too.
-- That he asks all that was dealt, in order, and that the race ends at three doubts or nine laps.
-- That the burrow offers the lap's three inventions.
+- That he asks all that was dealt, in order, and that the race ends at three standing doubts or nine
+  laps.
+- That `bluff` is allowed, with its reminder, just when the rules say, and shows the right doubt.
+- That he does check an excuse, in its place and in the mood that he left in, and that he then drops
+  the doubts or has another. That each excuse fits its answers, and is funny, needs a reader.
+- That a race with no bluff goes as it did before there was bluffing, by a digest of 80 such games.
+- That the burrow offers the lap's three inventions, and then its excuse.
 - That `story` prints each answer that a page has shown as said, just once, and no other, with the
   right labels and in the right order.
 - That the two columns at the end have every question, remark, answer, reason and reaction, in order.
-  That includes a question that was still waiting when the player quit.
+  That includes a question that was still waiting when the player quit, and the excuses' row.
 - That typed lines are read as they were meant, and that the program passes on each line, even a
   blank one, and prints each page whole.
 - That the game is fair with the usual limit of 2. Over 200 races, a simulated player who sees only
   the printed page and follows its advice wins at least 195, and one who guesses wins at most 5.
+  Neither of them bluffs.
 
 Indexes and lookups, such as finding the answer that a hint is about, are checked at run time. So is
 the rule that an answer or a message comes only on its turn.

@@ -11,6 +11,10 @@ yes 2 | head -n 40 | "$PROGRAM" --seed 7 > out
 expect_text '=== FOUND OUT ==='
 expect_text '| BRAMBLE, AT THE BOTTOM'
 
+# An excuse that's sent through the burrow gets a doubt dropped.
+printf '%s\n' 2 2 1 '1 3' bluff 2 1 2 1 1 1 4 | "$PROGRAM" --seed 7 > out
+expect_text '=== LAP 5 OF 9 === Doubts: 0 of 3 ==='
+
 # Neither a huge line nor bytes that aren't text cost a turn.
 { head -c 20000000 /dev/zero | tr '\0' '1'; printf '\n\377\376\n3\n'; } | "$PROGRAM" --seed 7 > out
 expect_text 'YOU:  A lawnmower.'
