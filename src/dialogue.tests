@@ -1,5 +1,7 @@
+import ./excuses
 import ./playthrough { all_answers, sample, sample_count, standing_after }
-import ./talk { Issue, Stance, conflict, dispute }
+import ./repertoire
+import ./talk { Issue, Stance, Style, conflict, dispute }
 
 fn doubt_over(earlier: Answer, later: Answer) -> Doubt {
   Doubt {
@@ -95,8 +97,48 @@ test "his first remarks are about what the twin really said, and the mood that h
 
   [.., hinted, moody] = race.exchanges else panic("she has answered")
   [first, second, ..] = race.laps[2].questions else panic("he checks two answers")
-  expect remark(race, first)?.ends_with(hinted.said.answer.hint()) == true
+  :chat(chat) = hinted.said.answer.topic else panic("nobody has bluffed")
+  expect remark(race, first)?.ends_with(repertoire.entry(chat, hinted.said.answer.style).hint)
+    == true
   expect remark(race, second)?.contains("so {moody.question.mood.name} when") == true
+}
+
+// The retort that's written beside the answer's words. This doesn't call Answer.retort, so that a
+// slip in it shows.
+fn retort_written_for(answer: Answer) -> Str {
+  (line, retort) = match answer.topic {
+    :chat(chat) => {
+      entry = repertoire.entry(chat, answer.style)
+      (entry.line, entry.retort)
+    }
+    :excuse(issue) => {
+      excuse = excuses.entry(issue, answer.style)
+      (excuse.line, excuse.retort)
+    }
+  }
+
+  expect line == answer.line()
+  retort
+}
+
+fn first_reaction_to(answer: Answer) -> Text {
+  reaction(Race.new(7, 2), Exchange {
+    question: Question { topic: answer.topic, mood: :smug },
+    said: Remembered { lap: 1, end: :top, answer },
+    reason: none,
+    doubt: none,
+  })
+}
+
+test "he meets every answer and every excuse with its own retort" {
+  for answer in all_answers() {
+    expect first_reaction_to(answer) == retort_written_for(answer)
+  }
+}
+
+test "it's the yacht that blocked the lane, and not the fortnight in a cattle grid" {
+  expect Style.all.map(style => first_reaction_to(Answer { topic: :chat(:holiday), style }))
+    == ["That must be what blocked the lane.", "And the horse?", "Was it meant to be a fortnight?"]
 }
 
 test "he objects only over a doubt, and agrees only when both ends gave the same answer" {
@@ -117,7 +159,7 @@ test "he objects only over a doubt, and agrees only when both ends gave the same
         expect agreements.has(words)
       }
     } else {
-      expect words == exchange.said.answer.retort()
+      expect words == retort_written_for(exchange.said.answer)
     }
   }
 }
