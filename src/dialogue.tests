@@ -1,7 +1,7 @@
 import ./excuses
-import ./playthrough { all_answers, sample, sample_count, standing_after }
+import ./playthrough { all_answers, in_words, sample, sample_count, standing_after }
 import ./repertoire
-import ./talk { Issue, Stance, Style, conflict, dispute }
+import ./talk { Issue, Style, conflict, dispute }
 
 fn doubt_over(earlier: Answer, later: Answer) -> Doubt {
   Doubt {
@@ -21,21 +21,6 @@ test "he says why answers on two topics conflict" {
       + "\"The day I swam the millpond, towing a swan.\" On lap 4, about last night, you said "
       + "\"At the bottom of the pond. I can't swim, so I walked.\" "
       + "So you can swim, and you can't swim?"
-}
-
-// The side that an answer takes, in his words. This doesn't read Matter's columns, so that a slip
-// in them shows.
-table in_words(stance: Stance) -> Str {
-  :yes(:swimming) => "you can swim"
-  :no(:swimming)  => "you can't swim"
-  :yes(:reading)  => "you can read"
-  :no(:reading)   => "you can't read"
-  :yes(:marriage) => "you have a wife"
-  :no(:marriage)  => "you have never married"
-  :yes(:family)   => "you have siblings"
-  :no(:family)    => "you're an only child"
-  :yes(:travel)   => "you've been abroad"
-  :no(:travel)    => "you've never been abroad"
 }
 
 fn side_taken(answer: Answer) -> Str { in_words(answer.stance() else panic("it takes no side")) }

@@ -7,7 +7,7 @@ import ./hare { Doubt }
 import ./itinerary { Question }
 import ./race { Exchange, Race }
 import ./screen { Page }
-import ./talk { Answer, Issue, Matter, SmallTalk, Style, Topic, conflict }
+import ./talk { Answer, Issue, Matter, SmallTalk, Stance, Style, Topic, conflict }
 import ./twin { Reason }
 
 pub const sample_count = 160
@@ -41,6 +41,21 @@ pub fn all_issues() -> List<Issue> {
 pub fn all_answers() -> List<Answer> {
   topics = chat_topics() + all_issues().map(issue => Topic.excuse(issue))
   topics.flat_map(topic => Style.all.map(style => Answer { topic, style }))
+}
+
+// The side that an answer takes, in his words. This doesn't read Matter's columns, so that a slip
+// in them shows.
+pub table in_words(stance: Stance) -> Str {
+  :yes(:swimming) => "you can swim"
+  :no(:swimming)  => "you can't swim"
+  :yes(:reading)  => "you can read"
+  :no(:reading)   => "you can't read"
+  :yes(:marriage) => "you have a wife"
+  :no(:marriage)  => "you have never married"
+  :yes(:family)   => "you have siblings"
+  :no(:family)    => "you're an only child"
+  :yes(:travel)   => "you've been abroad"
+  :no(:travel)    => "you've never been abroad"
 }
 
 pub fn sample(seed: Int) -> Playthrough {

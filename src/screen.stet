@@ -4,7 +4,7 @@ import ./dialogue
 import ./hare { Doubt, doubts_to_be_sure }
 import ./itinerary { Question }
 import ./race { Ending, Exchange, Race, Refusal, Shout }
-import ./talk { Answer, Style, Topic }
+import ./talk { Answer, Matter, Stance, Style, Topic }
 import ./twin { Habit, Mood }
 
 pub const width = 79
@@ -212,7 +212,8 @@ spec fn reached_player(race: Race, fact: Answer) -> Bool {
     or race.hare.doubts.any(doubt => doubt.earlier.answer == fact or doubt.later.answer == fact)
 }
 
-// Reminds the player of their own answers, then her replies, then what the hare has quoted.
+// Reminds the player of their own answers, then her replies, then what the hare has quoted, and
+// sums up what those answers let slip.
 pub fn Page.story(edit self, race: Race) {
   // It gives nothing away, and it leaves nothing out.
   claim before Page.story_item(_, _, fact) { reached_player(race, fact) }
@@ -242,6 +243,7 @@ pub fn Page.story(edit self, race: Race) {
   @new_story_items("from her", race.burrow.carried(:from_twin), edit listed)
   quoted = race.hare.doubts.flat_map(doubt => [doubt.earlier.answer, doubt.later.answer])
   @new_story_items("quoted", quoted, edit listed)
+  @summary(race, listed)
 }
 
 // Lists those of the facts that aren't listed yet.
@@ -268,6 +270,48 @@ fn Page.story_item(edit self, label: Str, fact: Answer) {
 
   @labeled("  {label.pad_end(10)}", "{heading}: {fact.line()}")
 }
+
+// Only the listed answers count, since the side that another takes could give it away.
+fn Page.summary(edit self, race: Race, listed: [Answer]) {
+  slips = race.hare.heard
+    .map(said => said.answer)
+    .filter(answer => listed.has(answer) and answer.stance() is not none)
+  @paragraph(if slips.is_empty() { "You've let nothing slip." } else { "What you've let slip:" })
+  for matter in Matter.all {
+    sides = sides_taken(matter, slips)
+    if sides.is_empty() { continue }
+    @summary_item(sides, slips, is_explained: race.hare.explained.has(:matter(matter)))
+  }
+}
+
+// The sides that the answers take on a matter, with the one that they take first coming first.
+fn sides_taken(matter: Matter, answers: [Answer]) -> List<Stance> {
+  var sides = List<Stance>()
+  for answer in answers {
+    side = answer.stance() else continue
+    if side == :yes(matter) or side == :no(matter) { sides.push_unique(side) }
+  }
+
+  sides
+}
+
+fn Page.summary_item(edit self, sides: [Stance], answers: [Answer], is_explained: Bool) {
+  clauses = sides.map(side => "{side.words()} ({in_a_list(subjects_on(side, answers))})")
+  sentence = capitalized(clauses.join(", and "))
+  @labeled("  ", if is_explained { "{sentence}. That's been explained." } else { "{sentence}." })
+}
+
+// What the answers that take this side were about, each once.
+fn subjects_on(side: Stance, answers: [Answer]) -> List<Text> {
+  var subjects = List<Text>()
+  for answer in answers {
+    if answer.stance() == side { subjects.push_unique(answer.topic.subject()) }
+  }
+
+  subjects
+}
+
+fn capitalized(text: Str) -> Text { text[..1].upper_ascii() + text[1..] }
 
 pub fn Page.ending(edit self, ending: Ending, doubts: Int) {
   match ending {

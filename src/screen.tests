@@ -1,7 +1,8 @@
 // These tests set each page of the sample games beside what really happened in the race.
 import ./hare { Retraction }
 import ./playthrough {
-  Step, all_answers, facts_to_send, flowing, issue_of, sample, sample_count, standing_after,
+  Step, all_answers, facts_to_send, flowing, in_words, issue_of, sample, sample_count,
+  standing_after,
 }
 import ./twin { Twin }
 
@@ -13,19 +14,24 @@ fn spoken_habit(twin: Twin) -> Text {
     .join(", ")
 }
 
+fn listed_subjects(topics: [Topic]) -> Text {
+  var subjects: Text = ""
+  for at, topic in topics {
+    if at > 0 {
+      subjects += if at == topics.size - 1 { " and " } else { ", " }
+    }
+
+    subjects += topic.subject()
+  }
+
+  subjects
+}
+
 // All that the page should say of the twin's lap, and the heading of the lap after it.
 fn news_of_her_lap(step: Step, limit: Int) -> Text {
   race = step.game.race
   hers = race.exchanges[step.before.exchanges.size..]
-  var subjects: Text = ""
-  for at, fact in step.sent {
-    if at > 0 {
-      subjects += if at == step.sent.size - 1 { " and " } else { ", " }
-    }
-
-    subjects += fact.topic.subject()
-  }
-
+  subjects = listed_subjects(step.sent.map(fact => fact.topic))
   var news: Text = if step.sent.is_empty() {
     "You send nothing."
   } else {
@@ -238,7 +244,36 @@ fn story_line(fact: Answer) -> Text {
   "About {fact.topic.subject()}: {fact.line()}"
 }
 
-test "the story has the player's answers, then her replies, then what he quoted, and no more" {
+// What the summary of this story should say, going by the ticket's words. It doesn't ask the hare
+// what he has accepted.
+fn summary_of(story: Str, race: Race) -> Text {
+  given = race.exchanges.map(exchange => exchange.said.answer)
+  told = given.filter(answer => story.contains(answer.line()))
+  var lines = List<Text>()
+  for matter in [Matter.swimming, Matter.reading, Matter.marriage, Matter.family, Matter.travel] {
+    sides = [Stance.yes(matter), Stance.no(matter)]
+      .filter(side => told.any(answer => answer.stance() == side))
+      .sorted_by(
+        side => told.find_where(answer => answer.stance() == side) else panic("it's taken")
+      )
+    if sides.is_empty() { continue }
+    var line: Text = ""
+    for side in sides {
+      topics = told.filter(answer => answer.stance() == side).map(answer => answer.topic)
+      line += if line.is_empty() { "Y" + in_words(side)[1..] } else { ", and " + in_words(side) }
+      line += " ({listed_subjects(Set.of(topics).keys())})"
+    }
+
+    excuses = given.filter(answer => answer.topic == :excuse(:matter(matter)))
+    is_explained = excuses.size == 2 and excuses[0] == excuses[1]
+    lines.push(line + if is_explained { ". That's been explained." } else { "." })
+  }
+
+  if lines.is_empty() { return "You've let nothing slip." }
+  "What you've let slip: {lines.join(" ")}"
+}
+
+test "the story has the player's answers, her replies, what he quoted, a summary, and no more" {
   played = sample(each(0..sample_count))
   var sent = List<Answer>()
   for step in played.steps.filter(step => step.game.race.turn() is not :over(_)) {
@@ -275,7 +310,9 @@ test "the story has the player's answers, then her replies, then what he quoted,
     }
 
     var game = copy step.game
-    expect flowing(game.respond("story").lines) == "{story} {prompt_after(step)}"
+    page = game.respond("story")
+    expect flowing(page.lines) == "{story} {summary_of(story, race)} {prompt_after(step)}"
+    expect page.lines.all(line => line.size <= 79) and game == step.game
   }
 }
 

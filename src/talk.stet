@@ -66,6 +66,14 @@ pub fn Issue.subject(self) -> Str {
 
 pub type Stance = yes(Matter) | no(Matter)
 
+// How the hare puts it.
+pub fn Stance.words(self) -> Str {
+  match self {
+    :yes(matter) => matter.yes
+    :no(matter) => matter.no
+  }
+}
+
 pub fn Answer.is_excuse(self) -> Bool { @topic is :excuse(_) }
 
 pub fn Answer.line(self) -> Str {

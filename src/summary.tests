@@ -1,0 +1,76 @@
+// The summary that ends the story, as the player reads it.
+import ./game { Game }
+
+// The story's last paragraph, after typing lines that have commas between them.
+fn summary_after(seed: Int, lines: Str) -> List<Text> {
+  var game = Game.new(seed, 2)
+  for line in lines.split(',') { _ = game.respond(line) }
+  game.respond("story").lines.split_where(line => line.is_empty())[2]
+}
+
+test "with nothing to list, one line takes the heading's place" {
+  expect summary_after(7, each("", "3, 3, 3")) == ["You've let nothing slip."]
+}
+
+test "matters come in their own order, and an answer that he yawned at counts" {
+  expect summary_after(7, "2, 2") == [
+    "What you've let slip:",
+    "  You have a wife (your spines).",
+    "  You have siblings (your coach).",
+  ]
+}
+
+test "both sides of a matter share a line, and the one that was taken first comes first" {
+  expect summary_after(7, "2, 1") == [
+    "What you've let slip:",
+    "  You have siblings (your coach), and you're an only child (your spines).",
+  ]
+}
+
+// This reaches lap 3 with a doubt about marriage. Both have named the big sister as their coach.
+const start = "2, 2, 2, none"
+
+fn with_marriage(lines: [Text]) -> List<Text> {
+  before: List<Text> = ["What you've let slip:", "  You can't read (your book)."]
+  after: List<Text> = ["  You have siblings (your coach)."]
+  before + lines + after
+}
+
+const as_at_start: List<Text> =
+  with_marriage(["  You have a wife (your spines), and you have never married (last night)."])
+
+test "her answers count, and one that both gave counts once, even while excuses are on offer" {
+  expect summary_after(7, start + each("", ", bluff")) == as_at_start
+}
+
+test "a matter is explained once he has accepted the excuse, and not before" {
+  at_burrow = "{start}, bluff, 1, 1, 2, 1, 2, 1"
+  expect summary_after(7, at_burrow) == with_marriage([
+    "  You have a wife (your spines and your breakfast), and you have never married",
+    "  (last night).",
+  ])
+  expect summary_after(7, "{at_burrow}, 2, 2, 1, 1, 1, 2") == with_marriage([
+    "  You have a wife (your spines, your breakfast and the prize money), and you",
+    "  have never married (last night). That's been explained.",
+  ])
+}
+
+test "an excuse that failed explains nothing" {
+  expect summary_after(7, "{start}, bluff, 2, 1, 2, 1, 1, 1, none") == as_at_start
+}
+
+test "an excuse for a question doesn't explain a matter" {
+  expect summary_after(7, "3, 3, 2, 1, 1, 1, bluff, 2, 1, 1, 1, 4") == [
+    "What you've let slip:",
+    "  You can't read (your book), and you can read (your book).",
+    "  You have never married (last night).",
+  ]
+}
+
+// On lap 2 she says that she has never married, and then that she can't read.
+test "an answer of hers counts only once it has been sent, quoted or given by the player" {
+  expect summary_after(7, "3, 3, 3, 1 3") == ["You've let nothing slip."]
+  expect summary_after(7, "3, 3, 3, 1")[1..] == ["  You can't read (your book)."]
+  expect summary_after(7, "3, 3, 3, 1 3, {each(1, 2)}")[1..]
+    == ["  You have never married (last night)."]
+}
