@@ -1,7 +1,7 @@
 // What the player is shown during the race.
 import unicode/wrapping
 import ./dialogue
-import ./hare { Doubt, doubts_to_be_sure }
+import ./hare { Doubt, doubts_to_be_sure, has_matching_excuses }
 import ./itinerary { Question }
 import ./race { Ending, Exchange, Race, Refusal, Shout }
 import ./talk { Answer, Matter, Stance, Style, Topic }
@@ -221,6 +221,12 @@ pub fn Page.story(edit self, race: Race) {
     if reached_player(race, fact) { Page.story_item(fact: fact) called }
   }
 
+  // The summary is of just those answers.
+  claim before Page.summary(_, summed_up, listed) {
+    identical(summed_up, race)
+      and every fact: Answer { listed.has(fact) == reached_player(race, fact) }
+  }
+
   @paragraph("Your story so far:")
   own = race.exchanges.filter(exchange => exchange.said.end == :top)
   for at, exchange in own {
@@ -271,8 +277,35 @@ fn Page.story_item(edit self, label: Str, fact: Answer) {
   @labeled("  {label.pad_end(10)}", "{heading}: {fact.line()}")
 }
 
+spec fn was_given(race: Race, answer: Answer) -> Bool {
+  race.exchanges.any(exchange => exchange.said.answer == answer)
+}
+
 // Only the listed answers count, since the side that another takes could give it away.
 fn Page.summary(edit self, race: Race, listed: [Answer]) {
+  // A line is made from listed answers that were really given, and has only sides that they take.
+  claim before Page.summary_item(_, sides, answers, _) {
+    answers.all(answer => listed.has(answer) and was_given(race, answer))
+      and sides.all(side => answers.any(answer => answer.stance() == side))
+  }
+
+  // No side that such an answer takes is left out.
+  claim every answer in listed {
+    if was_given(race, answer) and answer.stance() is some(side) {
+      any Page.summary_item(_, sides, _, _) returned _ { sides.has(side) }
+    }
+  }
+
+  // A line is about one matter, and calls that explained just when he has accepted an excuse for
+  // it, which takes the same excuse from both ends.
+  claim before Page.summary_item(_, sides, _, is_explained) {
+    any matter in Matter.all {
+      sides.all(side => side == :yes(matter) or side == :no(matter))
+        and is_explained == race.hare.explained.has(:matter(matter))
+        and (not is_explained or has_matching_excuses(race.hare.heard, :matter(matter)))
+    }
+  }
+
   slips = race.hare.heard
     .map(said => said.answer)
     .filter(answer => listed.has(answer) and answer.stance() is not none)
@@ -286,6 +319,12 @@ fn Page.summary(edit self, race: Race, listed: [Answer]) {
 
 // The sides that the answers take on a matter, with the one that they take first coming first.
 fn sides_taken(matter: Matter, answers: [Answer]) -> List<Stance> {
+  claim every side: Stance {
+    result.has(side)
+      == ((side == :yes(matter) or side == :no(matter))
+        and answers.any(answer => answer.stance() == side))
+  }
+
   var sides = List<Stance>()
   for answer in answers {
     side = answer.stance() else continue
