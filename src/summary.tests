@@ -74,3 +74,8 @@ test "an answer of hers counts only once it has been sent, quoted or given by th
   expect summary_after(7, "3, 3, 3, 1 3, {each(1, 2)}")[1..]
     == ["  You have never married (last night)."]
 }
+
+test "her side comes first if she took it first, though the story lists the player's first" {
+  expect summary_after(7, "3, 3, 3, 1 3, 2, 2, 1, 2")[2..]
+    == ["  You have never married (last night), and you have a wife (your breakfast)."]
+}
