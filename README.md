@@ -28,7 +28,9 @@ another.
 Answer with a number or a style, as in `2` or `cosy`. At the burrow, type the facts to send, as in
 `1 3`, or `none`. While a doubt stands, `bluff` offers three excuses for the latest one, and `none`
 backs out. `story` lists your answers so far, and those of Bramble's that she has sent or the hare has
-quoted. `help` repeats the rules, and `quit` ends the race.
+quoted. It ends with a summary of what those answers let slip, such as whether you have a wife or can
+swim, and says which of those matters have been explained. An answer of hers that you haven't been told
+isn't in the summary either. `help` repeats the rules, and `quit` ends the race.
 
 ## What's proved
 
@@ -61,6 +63,9 @@ These hold on every lap of every race. An excuse counts as an answer.
 - No answer or message is changed or lost from the race's history.
 - The answers that are picked for `story` are those that the player gave, those that she sent and
   those in the hare's doubts. None of them is left out, and no other is picked.
+- The sides that are picked for its summary are those taken by answers that were really given and
+  that it lists. None is left out, and no other is picked. A matter there is marked as explained just
+  when the hare holds it to be, which takes the same excuse for it from both ends.
 
 The proofs stop short of the printed words. The code that prints her reply is proved to be given just
 what the burrow carried, along with what he shouts up the field as he raises or drops a doubt. Choosing
@@ -88,6 +93,9 @@ every ending.
 - That the burrow offers the lap's three inventions, and then its excuse.
 - That `story` prints each answer that a page has shown as said, just once, and no other, with the
   right labels and in the right order.
+- That the summary prints those sides and marks in the right words and order, with the right subjects.
+- That he meets each answer and excuse with the retort that's written beside it, for all 135. That the
+  retort suits it needs a reader.
 - That the two columns at the end have every question, remark, answer, reason and reaction, in order.
   That includes a question that was still waiting when the player quit, and the excuses' row.
 - That typed lines are read as they were meant, and that the program passes on each line, even a
