@@ -34,43 +34,48 @@ isn't in the summary either. `help` repeats the rules, and `quit` ends the race.
 
 ## What's proved
 
-These hold on every lap of every race. An excuse counts as an answer.
+These hold on every lap of every race. An excuse counts as an answer. A *matter* is one of the five
+things that an answer can take a side on: swimming, reading, marriage, siblings and going abroad.
 
+- The hare's small talk, his mood for each of those questions, and Bramble's habit are fixed before
+  the race.
 - Bramble knows just her own answers, answers that the hare quoted to her, and facts that were sent
-  to her. Each answer that she gives follows from her habit, the question, his mood, and what had
-  reached her by then. The small talk, his mood for each question of it, and her habit are fixed
-  before the race.
-- She repeats a known answer to the question. Otherwise she follows her habit, or if that would
-  conflict with what she knows, takes the next style on the menu that wouldn't. The reason that's
-  kept with her answer is the true one.
-- Her excuse is one that had been sent to her, if any had for that thing. Otherwise it's the one that
-  her habit gives for the mood that he asks in, whatever else she has heard.
-- Each of the hare's doubts holds two answers that were really given and that conflict: two answers
-  to one question, or opposite sides of one matter. An excuse conflicts only with a different excuse
-  for the same thing. He doubts every new answer that conflicts with an earlier one about something
-  that hasn't been explained, over the latest such answer. He doubts no other, and never one that he
-  has heard before.
-- A doubt is about a question if both answers are to it, and otherwise about the matter that they
-  disagree on. It stops counting only if both ends have really given the same excuse for that question
-  or matter. When he drops it, the number that he keeps as left is the number that then stand.
+  to her. Each answer that she gives follows from her habit, the question, his mood, and what she knew
+  by then.
+- If she knows an answer to the question, she repeats it. Otherwise she follows her habit, or if that
+  would conflict with what she knows, takes the next style on the menu that wouldn't. The game truly
+  records which of the three she did.
+- If you sent her an excuse for the doubt, she gives it. Otherwise she gives the one that her habit
+  picks for his mood, whatever else she has heard.
+- Each of the hare's doubts is over two answers that were really given and that conflict. If they're
+  different answers to one question, the doubt is about that question. Otherwise they take opposite
+  sides of a matter, and it's about that matter. An excuse conflicts only with a different excuse for
+  the same thing.
+- He doubts an answer just when it's new to him and conflicts with an earlier one about something that
+  hasn't been explained. He sets it against the latest such answer.
+- He drops a doubt only if you and Bramble have really given the same excuse for its question or matter.
 - No message through the burrow, either way, has more facts than the limit, and nor do a message and
   its reply together. The limit is the one from the command line, and never changes. Her reply has
-  only what she invented on that lap, and never an excuse.
-- A line that's read as an answer, or as facts that fit the burrow, is played as just that. While the
-  excuses are on offer, it's played as the excuse for the latest standing doubt. Any other line leaves
-  the race as it was, and that includes `bluff` and backing out. No line but `quit` cuts a race short,
-  and only `none` sends an empty message.
+  only what she invented on that lap, and never an excuse. That she uses all the room that's left,
+  latest invention first, is only tested.
+- A line that's read as an answer, an excuse, or facts that fit the burrow is played as just that. Any
+  other line leaves the race as it was, even `bluff` or backing out of one. Only `quit` stops the game
+  before the race is won or lost, and only `none` sends an empty message.
 - No answer or message is changed or lost from the race's history.
-- The answers that are picked for `story` are those that the player gave, those that she sent and
-  those in the hare's doubts. None of them is left out, and no other is picked.
-- The sides that are picked for its summary are those taken by answers that were really given and
-  that it lists. None is left out, and no other is picked. A matter there is marked as explained just
-  when the hare holds it to be, which takes the same excuse for it from both ends.
+- `story` picks all the answers that you gave, that she sent or that are in his doubts, and no others.
+- Its summary picks all the sides that those answers take, and no others. It marks a matter as
+  explained just when he has accepted an excuse for it, which you must both have given. That `story`
+  always ends with the summary is only tested.
 
-The proofs stop short of the printed words. The code that prints her reply is proved to be given just
-what the burrow carried, along with what he shouts up the field as he raises or drops a doubt. Choosing
-those shouts, and what it prints, are only tested. The proofs also take two tables as given: the side
-that each answer takes, and the style that each habit gives for each mood.
+The proofs leave out three things that several of those rules depend on:
+
+- **The words.** How a typed line is read, and everything that's printed, are only tested. The code
+  that prints her reply is proved to get just the facts that the burrow carried. It also gets what he
+  shouts up the field, and choosing those shouts is only tested.
+- **The score.** Counting the doubts that stand, finding the latest of them for a bluff, and deciding
+  when the race is won or lost are only tested.
+- **Two tables.** The side that each answer takes, and the style that each habit gives for each mood,
+  are taken as given.
 
 ## What's only tested
 
