@@ -34,3 +34,44 @@ Both of these follow NOTES.md, but can cost a player the race.
    `3`, `2`, `bluff`, `1`, `3`, `3 4`. Bramble has been sent the excuse for his one doubt, but he checks
    the inventions first, gains two more doubts, and the race is lost. Had he heard her out, only two
    would have stood. `help` gives this order and a test pins it, so it looks deliberate. Is it wanted?
+
+## 2027-01-08, at edfec7e
+
+No bug found. The review above checked the game against NOTES.md, so this one looked at what a player
+can work out from the page, at older builds, and at a session that's disturbed.
+
+### What was tried
+- 25,000 races, with limits of 1, 2, 3 and 5, by a player who sees only the page, never bluffs, and keeps
+  every answer of Bramble's that the printed rules allow. The page never misled it, and laps 3 and 9
+  never needed a guess. Sending only what she wouldn't say anyway, it won 9,979 of 10,000 at the usual
+  limit. At `--limit 1` it won 1,047 of 3,000.
+- 20,000 games, half with bluffing allowed, against the build from before the summary (5722887), and the
+  10,000 without against the one from before bluffing (ca00b0c). All that they printed was the same, but
+  for the summary, the bluffing rules and reminder, and the commas in a list. No line passed 79 columns.
+- A pipe, a terminal and a socket, each also non-blocking, fed a byte at a time, and suspended, resumed
+  and sent a resize signal at every prompt. Also a slow reader of the output, five idle minutes, Ctrl-D in
+  mid-line, a byte-order mark and an empty environment.
+
+### For the owner to decide
+The two questions above are still open.
+
+1. **Lap 7 can be a guess even when Bramble didn't dodge.** With `--seed 1666`, type `1`, `3`, `1`, `2`,
+   `3`, `1`, `3`, `1`, `3`, `3`, `3`, `1`, `1`, `2`, `3`, `2 3`, `3`. Her eleven spines were her habit for
+   a weary hare, but she'd have dodged to them for a smug one. So "I wasn't smug" leaves both `1` and `3`
+   open for her home, and `3` costs a doubt. What settles it is that "I wasn't" never names the mood that
+   he has just left, and nothing tells the player so.
+
+   NOTES.md puts a guess on lap 7 at about 1 race in 25. By the printed rules it was 1 in 16 (624 of
+   10,000), and 1 in 32 for a player who knows that unwritten rule. It was 1 in 7 (408 of 3,000) for one
+   who likes to let things slip, and sends them. Should `help` give the rule, or the note be widened?
+
+2. **"I drop every doubt about reading" can leave one that looks just like it.** With `--seed 7239`, type
+   `2`, `2`, `bluff`, `3`, `2`, `4 2`, `story`. The summary says `You can't read (your book), and you can
+   read (your job and your book). That's been explained.` Yet his doubt over those two answers about the
+   book still stands, and counts towards losing. That follows NOTES.md, since it's about the question, and
+   the count that he gives is true. But `help` says only "every doubt on that subject". Should it tell
+   the player that a question and a matter need separate excuses?
+
+3. **Ctrl-C loses the record and the seed.** Run with no `--seed`, answer twice and press Ctrl-C. The seed
+   is printed only on the last line, so that race can't be played again. `quit` and Ctrl-D give both.
+   Should the opening show the seed too?
