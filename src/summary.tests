@@ -1,12 +1,22 @@
 // The summary that ends the story, as the player reads it.
+import ./burrow { Limit }
 import ./game { Game }
+import ./playthrough { flowing }
 
-// The story's last paragraph, after typing lines that have commas between them.
-fn summary_after(seed: Int, lines: Str) -> List<Text> {
-  var game = Game.new(seed, 2)
+// Types lines that have commas between them.
+fn game_after(seed: Int, lines: Str, limit: Limit = 2) -> Game {
+  var game = Game.new(seed, limit)
   for line in lines.split(',') { _ = game.respond(line) }
+  game
+}
+
+// The story's last paragraph.
+fn summary_after(seed: Int, lines: Str, limit: Limit = 2) -> List<Text> {
+  var game = game_after(seed, lines, limit)
   game.respond("story").lines.split_where(line => line.is_empty())[2]
 }
+
+const warning = "Bramble may have let something slip in an answer that isn't listed here."
 
 test "with nothing to list, one line takes the heading's place" {
   expect summary_after(7, each("", "3, 3, 3")) == ["You've let nothing slip."]
@@ -78,4 +88,31 @@ test "an answer of hers counts only once it has been sent, quoted or given by th
 test "her side comes first if she took it first, though the story lists the player's first" {
   expect summary_after(7, "3, 3, 3, 1 3, 2, 2, 1, 2")[2..]
     == ["  You have never married (last night), and you have a wife (your breakfast)."]
+}
+
+// With seed 7 she has let two things slip by lap 3, and with seed 2 she has let nothing slip.
+test "from lap 3 the story warns of her unlisted answers, whatever she said in them" {
+  expect summary_after(each(7, 2), "3, 3, 3, 1 3") == ["You've let nothing slip.", warning]
+}
+
+test "the warning is there even when she has sent back both of her inventions" {
+  expect summary_after(7, "3, 3, 3, 1 3", limit: 5) == [
+    "What you've let slip:",
+    "  You can't read (your book).",
+    "  You have never married (last night).",
+    warning,
+  ]
+}
+
+test "the summary leaves out a slip that he has only hinted at, though it can lose the race" {
+  lines = "3, 1, 2, 1 2, 1, 1"
+  expect summary_after(-15136, lines) == [
+    "What you've let slip:",
+    "  You've been abroad (your coach), and you've never been abroad (your holiday).",
+    warning,
+  ]
+
+  var game = game_after(-15136, lines)
+  page = flowing(game.respond("2").lines)
+  expect page.contains("horse trough") and page.contains("=== FOUND OUT ===")
 }
