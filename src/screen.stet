@@ -227,6 +227,11 @@ pub fn Page.story(edit self, race: Race) {
       and every fact: Answer { listed.has(fact) == reached_player(race, fact) }
   }
 
+  // It never passes for the whole truth while an answer is missing from it.
+  claim if race.exchanges.any(exchange => not reached_player(race, exchange.said.answer)) {
+    @lines.last() == "Bramble may have let something slip in an answer that isn't listed here."
+  }
+
   @paragraph("Your story so far:")
   own = race.exchanges.filter(exchange => exchange.said.end == :top)
   for at, exchange in own {
