@@ -1,9 +1,7 @@
 # Notes
 
 ## Open questions about the spec
-- Should the summary in `story` have a side that Bramble took in an answer that the player hasn't been
-  told? It was asked for as "the sides that Bramble and I have taken", but that would break rule 8, so
-  it leaves such answers out. It can therefore say "You've let nothing slip." when she has.
+None.
 
 ## Rules that must always hold
 1. My twin knows only what she has heard herself or been sent.
@@ -51,14 +49,16 @@
   contradicted stays, since the hare remembers both. A hint or a remark about his mood is no quotation.
   Excuses are listed in the same way, each with what it's for, and the player's is `sent` or
   `not sent`. A dropped doubt's answers stay listed.
-- `story` ends with `What you've let slip:` and a line for each matter that a listed answer takes a side
-  on, in the order swimming, reading, marriage, siblings, going abroad. If there's none, it ends with
+- `story` then has `What you've let slip:` and a line for each matter that a listed answer takes a side
+  on, in the order swimming, reading, marriage, siblings, going abroad. If there's none, it says
   `You've let nothing slip.` An answer that he yawned at counts like any other.
 - A line of that summary gives each side in the hare's words, and then in brackets what its answers
   were about, each once, listed as sent facts are. Sides and answers go in the order that they were
   first given at either end, which needn't be the order in which the player learnt of them.
 - The line ends with `That's been explained.` once he has accepted an excuse for that matter. An excuse
   for a question doesn't earn that, and nor does one that's still to be checked, or that failed.
+- From lap 3 on, `story` ends with `Bramble may have let something slip in an answer that isn't listed
+  here.`, unindented and straight under the summary, whatever she has said or sent. Lap 1 has no such line.
 - Once the race is won or lost, any line brings the two conversations, even `story` or `help`.
 - `bluff`, at any of his questions, takes on the latest standing doubt, from either end. It shows the
   doubt's two answers and three excuses, which are chosen as answers are. Nothing is said until one is

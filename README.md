@@ -30,7 +30,8 @@ Answer with a number or a style, as in `2` or `cosy`. At the burrow, type the fa
 backs out. `story` lists your answers so far, and those of Bramble's that she has sent or the hare has
 quoted. It ends with a summary of what those answers let slip, such as whether you have a wife or can
 swim, and says which of those matters have been explained. An answer of hers that you haven't been told
-isn't in the summary either. `help` repeats the rules, and `quit` ends the race.
+isn't in the summary either, and from lap 3 on a last line warns you of that. `help` repeats the rules,
+and `quit` ends the race.
 
 ## What's proved
 
@@ -65,7 +66,9 @@ things that an answer can take a side on: swimming, reading, marriage, siblings 
 - `story` picks all the answers that you gave, that she sent or that are in his doubts, and no others.
 - Its summary picks all the sides that those answers take, and no others. It marks a matter as
   explained just when he has accepted an excuse for it, which you must both have given. That `story`
-  always ends with the summary is only tested.
+  always has the summary is only tested.
+- Whenever an answer that was given is missing from `story`, its last line warns that Bramble may have
+  let something slip.
 
 The proofs leave out three things that several of those rules depend on:
 

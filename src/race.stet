@@ -45,6 +45,9 @@ pub type Race {
   claim @lap == @burrow.messages.size + 1
   claim every exchange in @exchanges { 1 <= exchange.said.lap <= @lap }
 
+  // The twin says nothing on the first lap.
+  claim every exchange in @exchanges { exchange.said.end == :top or exchange.said.lap > 1 }
+
   // Each of her answers follows from her habit and from what had reached her by then.
   claim every at, exchange in @exchanges {
     if exchange.said.end == :bottom {
@@ -327,7 +330,7 @@ fn Race.run_to_player(edit self) -> List<Answer> {
 }
 
 fn Race.let_twin_answer(edit self, question: Question) {
-  proved require @may_ask(question)
+  proved require @lap > 1 and @may_ask(question)
   proved require is_small_talk(question) or not twin_was_asked(@exchanges, question.topic)
 
   claim @lap == old @lap and identical(@burrow, old @burrow)

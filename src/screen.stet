@@ -255,6 +255,11 @@ pub fn Page.story(edit self, race: Race) {
   quoted = race.hare.doubts.flat_map(doubt => [doubt.earlier.answer, doubt.later.answer])
   @new_story_items("quoted", quoted, edit listed)
   @summary(race, listed)
+
+  // This goes by the lap alone, or it would tell the player something of what she said.
+  if race.lap > 1 {
+    @lines.push("Bramble may have let something slip in an answer that isn't listed here.")
+  }
 }
 
 // Lists those of the facts that aren't listed yet.

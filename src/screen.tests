@@ -309,9 +309,14 @@ test "the story has the player's answers, her replies, what he quoted, a summary
       if not story.contains(item) { story += " quoted {item}" }
     }
 
+    story += " {summary_of(story, race)}"
+    if race.lap >= 3 {
+      story += " Bramble may have let something slip in an answer that isn't listed here."
+    }
+
     var game = copy step.game
     page = game.respond("story")
-    expect flowing(page.lines) == "{story} {summary_of(story, race)} {prompt_after(step)}"
+    expect flowing(page.lines) == "{story} {prompt_after(step)}"
     expect page.lines.all(line => line.size <= 79) and game == step.game
   }
 }

@@ -18,7 +18,7 @@ fn summary_after(seed: Int, lines: Str, limit: Limit = 2) -> List<Text> {
 
 const warning = "Bramble may have let something slip in an answer that isn't listed here."
 
-test "with nothing to list, one line takes the heading's place" {
+test "with nothing to list, one line takes the heading's place, and lap 1 has no warning" {
   expect summary_after(7, each("", "3, 3, 3")) == ["You've let nothing slip."]
 }
 
@@ -42,7 +42,7 @@ const start = "2, 2, 2, none"
 
 fn with_marriage(lines: [Text]) -> List<Text> {
   before: List<Text> = ["What you've let slip:", "  You can't read (your book)."]
-  after: List<Text> = ["  You have siblings (your coach)."]
+  after: List<Text> = ["  You have siblings (your coach).", warning]
   before + lines + after
 }
 
@@ -74,20 +74,21 @@ test "an excuse for a question doesn't explain a matter" {
     "What you've let slip:",
     "  You can't read (your book), and you can read (your book).",
     "  You have never married (last night).",
+    warning,
   ]
 }
 
 // On lap 2 she says that she has never married, and then that she can't read.
 test "an answer of hers counts only once it has been sent, quoted or given by the player" {
-  expect summary_after(7, "3, 3, 3, 1 3") == ["You've let nothing slip."]
-  expect summary_after(7, "3, 3, 3, 1")[1..] == ["  You can't read (your book)."]
+  expect summary_after(7, "3, 3, 3, 1 3") == ["You've let nothing slip.", warning]
+  expect summary_after(7, "3, 3, 3, 1")[1..] == ["  You can't read (your book).", warning]
   expect summary_after(7, "3, 3, 3, 1 3, {each(1, 2)}")[1..]
-    == ["  You have never married (last night)."]
+    == ["  You have never married (last night).", warning]
 }
 
 test "her side comes first if she took it first, though the story lists the player's first" {
   expect summary_after(7, "3, 3, 3, 1 3, 2, 2, 1, 2")[2..]
-    == ["  You have never married (last night), and you have a wife (your breakfast)."]
+    == ["  You have never married (last night), and you have a wife (your breakfast).", warning]
 }
 
 // With seed 7 she has let two things slip by lap 3, and with seed 2 she has let nothing slip.
