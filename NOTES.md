@@ -11,7 +11,8 @@ None.
 5. At the end I see both conversations side by side, with nothing that was asked or answered left out.
 6. A line that I mistype costs me nothing.
 7. Every answer that has been shown to me as said by either of us is in my story, just once.
-8. My story never gives away an answer of hers that I haven't been sent or had quoted to me.
+8. My story never gives away an answer of hers that I haven't been sent or had quoted to me. Nothing in
+   it, not even its last line, depends on an answer of hers that I haven't been told.
 9. He drops a doubt only when we have both really given the same excuse for its question or matter,
    and the count that I'm shown is always true.
 10. Bramble's excuse never depends on mine, unless I sent it.
@@ -54,7 +55,8 @@ None.
   `You've let nothing slip.` An answer that he yawned at counts like any other.
 - A line of that summary gives each side in the hare's words, and then in brackets what its answers
   were about, each once, listed as sent facts are. Sides and answers go in the order that they were
-  first given at either end, which needn't be the order in which the player learnt of them.
+  first given at either end, which needn't be the order in which the player learnt of them. When he
+  agrees with the player's answer to a check, that tells the player hers, so it has her place in the order.
 - The line ends with `That's been explained.` once he has accepted an excuse for that matter. An excuse
   for a question doesn't earn that, and nor does one that's still to be checked, or that failed.
 - From lap 3 on, `story` ends with `Bramble may have let something slip in an answer that isn't listed

@@ -101,6 +101,8 @@ every ending.
 - That the burrow offers the lap's three inventions, and then its excuse.
 - That `story` prints each answer that a page has shown as said, just once, and no other, with the
   right labels and in the right order.
+- That `story` doesn't change by a word when an answer of hers that you haven't been told is changed,
+  and that its warning is there on every lap but the first.
 - That the summary prints those sides and marks in the right words and order, with the right subjects.
 - That he meets each answer and excuse with the retort that's written beside it, for all 135. That the
   retort suits it needs a reader.
