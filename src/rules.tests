@@ -1,6 +1,8 @@
 // The printed rules, set beside what a player has to work out from them.
 import ./game { Game }
+import ./itinerary { Remark }
 import ./playthrough { flowing }
+import ./twin { Mood }
 
 // Types lines that have commas between them, and returns the last one's page.
 fn Game.play(edit self, lines: Str) -> Text {
@@ -23,4 +25,48 @@ test "HIS MOODS ends with the rule that settles which mood he was in" {
   var other = copy game
   expect not game.play("1").contains("That's a doubt.")
   expect other.play("3").contains("That's a doubt.")
+}
+
+// What the player is told of his moods on one of the twin's laps.
+data Clues { parting: Mood, first: Remark?, second: Remark? }
+
+// Whether a reader of these rules would think that he could change from one mood to the other, and
+// later make this remark. The reader knows a rule only if it's printed.
+fn seems_possible(rules: Str, from: Mood, to: Mood, remark: Remark?) -> Bool {
+  if from == to and rules.contains("his mood changes before each new question") { return false }
+  match remark {
+    some(:was(mood)) => mood == to
+    some(:was_not(mood)) => mood != to and not (mood == from and rules.contains(denial_rule))
+    some(:hint) | none => true
+  }
+}
+
+// His moods for the twin's two new questions, for each set of clues that he gives in many races.
+fn moods_behind_clues() -> Map<Clues, Set<(Mood, Mood)>> {
+  var moods = Map<Clues, Set<(Mood, Mood)>>()
+  for seed in 0..500 {
+    race = Game.new(seed, 2).race
+    for lap in [1, 3, 5, 7] {
+      [.., first, second] = race.laps[lap].questions else panic("she has two new questions")
+      [one, two, ..] = race.laps[lap + 1].questions else panic("he checks them both")
+      clues = Clues { parting: race.parting_mood(lap), first: one.remark, second: two.remark }
+      moods.get_or_insert(clues, Set()).add((first.mood, second.mood))
+    }
+  }
+
+  moods
+}
+
+// A rule that's false would rule out too much, and one that's missing would rule out too little.
+test "by the printed rules, his remarks leave open just the moods that he could have been in" {
+  var game = Game.new(7, 2)
+  rules = each(flowing(game.opening().lines), game.play("help"))
+  pairs = Mood.all.flat_map(first => Mood.all.map(second => (first, second)))
+  for clues, moods in moods_behind_clues() {
+    left_open = pairs.filter(
+      ((first, second)) => seems_possible(rules, clues.parting, first, clues.first)
+        and seems_possible(rules, first, second, clues.second)
+    )
+    expect Set.of(left_open) == moods
+  }
 }
