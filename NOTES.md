@@ -20,6 +20,7 @@ None.
     before there was bluffing.
 12. The summary in my story never gives us a side that neither of us has taken, and never calls a
     matter explained when it isn't.
+13. What the rules tell me about his remarks and my excuses is true in every race.
 
 ## Other rules that a player would notice
 - A lap is one length of the field. Odd laps end with the player, and even laps with the twin.
@@ -35,8 +36,8 @@ None.
 - On laps 1 and 3 he yawns at one answer, and never checks it. What it lets slip still counts.
 - A careful player needn't always win, and `--limit 1` is meant to be hard.
 - On lap 5 he makes no remark about one of the twin's inventions, so it's a guess unless the burrow
-  had room for her to send it. Lap 7 has another guess in about 1 race in 25, when a dodge of hers
-  hides the mood that his next remark builds on.
+  had room for her to send it. Lap 7 can have another guess, when she'd have given the answer that
+  he hints at in either of two moods, since his next remark builds on that mood.
 - The twin's reply shares the limit with the player's message, so it has only the room that's left.
 - Only the three inventions of the current lap can be sent, and its excuse, which is number 4 and
   takes room like any other fact. Unused room isn't saved for later. She never sends an excuse back.

@@ -92,6 +92,7 @@ every ending.
 - That his remarks and the mood that he leaves in are true, and that each hint leads to one answer.
   Questions, hints and the sides that answers take are checked by key words, so new wording needs a
   reader too.
+- That the printed rules and his remarks leave open just the moods that he could really have been in.
 - That he asks all that was dealt, in order, and that the race ends at three standing doubts or nine
   laps.
 - That `bluff` is allowed, with its reminder, just when the rules say, and shows the right doubt.

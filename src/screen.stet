@@ -81,7 +81,8 @@ pub fn Page.rules(edit self, race: Race) {
   @labeled(
     "HIS MOODS   ",
     "He's always smug, weary or cross. He checks your answers with Bramble in the mood he left you "
-      + "in. Then his mood changes before each new question that he asks her.",
+      + "in. Then his mood changes before each new question that he asks her. When he tells you a "
+      + "mood that he wasn't in, it's never the one that he had just changed from.",
   )
   @labeled(
     "BRAMBLE     ",
