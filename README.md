@@ -40,6 +40,9 @@ things that an answer can take a side on: swimming, reading, marriage, siblings 
 
 - The hare's small talk, his mood for each of those questions, and Bramble's habit are fixed before
   the race.
+- Each remark about his mood that's dealt for a later lap is true of a question that he asks on the lap
+  before, just after a change of mood. A mood that he denies is never the one that he had changed from.
+  That he makes those remarks, in the right words, is only tested.
 - Bramble knows just her own answers, answers that the hare quoted to her, and facts that were sent
   to her. Each answer that she gives follows from her habit, the question, his mood, and what she knew
   by then.

@@ -39,24 +39,59 @@ pub spec fn is_small_talk(question: Question) -> Bool {
   question.topic is :chat(_) and question.explains is none
 }
 
+// Whether a remark is true of a question that he asked a lap ago, having just changed his mood. A
+// mood that he denies is neither the one that he was in, nor the one that he had changed from.
+spec fn has_true_remark(check: Question, asked: [Question]) -> Bool {
+  check.remark is none or any at in 1..asked.size {
+    from = asked[at - 1].mood
+    to = asked[at].mood
+    asked[at].topic == check.topic and from != to and match check.remark {
+      some(:was(mood)) => mood == to
+      some(:was_not(mood)) => mood != to and mood != from
+      else => true
+    }
+  }
+}
+
+spec fn has_true_remarks(laps: [Lap]) -> Bool {
+  every at in 1..laps.size {
+    laps[at].questions.all(check => has_true_remark(check, laps[at - 1].questions))
+  }
+}
+
 pub fn deal(edit rng: Rng) -> List<Lap> {
   claim every lap in result { lap.questions.all(question => is_small_talk(question)) }
+  claim has_true_remarks(result)
 
   var deck = copy SmallTalk.all[..]
   rng.shuffle(edit deck)
 
   var laps = List<Lap>(), checks_for_player = List<Question>()
   for round in Round.all {
+    invariant has_true_remarks(laps)
+    invariant if laps.last() is some(hers) {
+      checks_for_player.all(check => has_true_remark(check, hers.questions))
+    }
+
     var mood = Mood.all[rng.below(Mood.all.size)]
     dull_at: Int? = if round.has_dull_topic { rng.below(topics_for_player) } else { none }
     var for_player = replace(edit checks_for_player, []), for_twin = List<Question>()
     for at in 0..topics_for_player {
+      invariant for_twin.all(check => check.mood == mood and check.remark is none)
+      invariant for_twin.size == if dull_at is some(dull) and 0 <= dull < at { at - 1 } else { at }
+      invariant if laps.last() is some(hers) {
+        for_player.all(check => has_true_remark(check, hers.questions))
+      }
+
       question = Question { topic: draw(edit deck), mood, is_dull: dull_at == at }
       for_player.push(question)
       if not question.is_dull { for_twin.push(Question { ..question, is_check: true }) }
     }
 
     for clue in [round.first_clue, round.second_clue] {
+      invariant for_twin.last()?.mood == mood and for_twin.all(asked => asked.remark is none)
+      invariant checks_for_player.all(check => has_true_remark(check, for_twin))
+
       (next, avoided) = swing(mood, edit rng)
       mood = next
       question = Question { topic: draw(edit deck), mood }
@@ -82,6 +117,8 @@ fn draw(edit deck: List<SmallTalk>) -> Topic {
 
 // Returns the two other moods: the one that he changes to, and the one that he doesn't.
 fn swing(from: Mood, edit rng: Rng) -> (Mood, Mood) {
+  claim result.0 != from and result.1 != from and result.0 != result.1
+
   others = Mood.all.filter(mood => mood != from)
   chosen = rng.below(2)
   (others[chosen], others[1 - chosen])
