@@ -70,3 +70,16 @@ test "by the printed rules, his remarks leave open just the moods that he could 
     expect Set.of(left_open) == moods
   }
 }
+
+const question_rule =
+  "A doubt over two answers to one question is about that question alone, so an "
+    + "excuse for reading won't clear a doubt about your book."
+
+test "BLUFFING ends with the rule that says why a doubt about the book outlasts one about reading" {
+  var game = Game.new(7239, 2)
+  expect flowing(game.opening().lines).contains("{question_rule} At any time")
+  expect game.play("2, 2, bluff, 3, 2, 4 2")
+    .contains("I drop every doubt about reading, and I beg your pardon. That leaves 1 doubt.")
+  expect game.play("help").contains("{question_rule} At any time")
+  expect game.play("bluff").contains("His doubt is about your book")
+}
