@@ -1,7 +1,9 @@
 // The printed rules, set beside what a player has to work out from them.
 import ./game { Game }
+import ./hare { Hare, Remembered }
 import ./itinerary { Remark }
-import ./playthrough { flowing }
+import ./playthrough { all_answers, all_issues, flowing }
+import ./talk { Answer, Issue, conflict }
 import ./twin { Mood }
 
 // Types lines that have commas between them, and returns the last one's page.
@@ -82,4 +84,47 @@ test "BLUFFING ends with the rule that says why a doubt about the book outlasts 
     .contains("I drop every doubt about reading, and I beg your pardon. That leaves 1 doubt.")
   expect game.play("help").contains("{question_rule} At any time")
   expect game.play("bluff").contains("His doubt is about your book")
+}
+
+// Whether a reader of these rules would take a doubt over two answers to be on an excuse's subject.
+fn seems_to_clear(rules: Str, subject: Issue, a: Answer, b: Answer) -> Bool {
+  if not rules.contains("he drops every doubt on that subject") { return false }
+  match subject {
+    :question(chat) => a.topic == :chat(chat) and b.topic == :chat(chat)
+    :matter(matter) => {
+      sides = [a.stance(), b.stance()]
+      sides.has(:yes(matter))
+        and sides.has(:no(matter))
+        and not (a.topic == b.topic and rules.contains(question_rule))
+    }
+  }
+}
+
+// Whether he drops his doubt over two answers, once both ends have given one excuse for the
+// subject.
+fn does_clear(subject: Issue, a: Answer, b: Answer) -> Bool {
+  excuse = Answer { topic: :excuse(subject), style: :cosy }
+  var hare = Hare.new()
+  for at, answer in [a, b, excuse, excuse] {
+    _ = hare.listen(Remembered {
+      lap: at + 1,
+      end: if at % 2 == 0 { :top } else { :bottom },
+      answer,
+    })
+  }
+
+  expect hare.standing().size == 1 and hare.relent(subject) is not none
+  hare.standing().is_empty()
+}
+
+test "an excuse clears just the doubts that the printed rules say, for any excuse and any doubt" {
+  var game = Game.new(7, 2)
+  rules = each(flowing(game.opening().lines), game.play("help"))
+  answers = all_answers().filter(answer => not answer.is_excuse())
+  for a in answers {
+    for b in answers.filter(other => conflict(a, other)) {
+      expect (a, b, all_issues().filter(subject => does_clear(subject, a, b)))
+        == (a, b, all_issues().filter(subject => seems_to_clear(rules, subject, a, b)))
+    }
+  }
 }
