@@ -101,6 +101,8 @@ every ending.
 - That `bluff` is allowed, with its reminder, just when the rules say, and shows the right doubt.
 - That he does check an excuse, in its place and in the mood that he left in, and that he then drops
   the doubts or has another. That each excuse fits its answers, and is funny, needs a reader.
+- That an accepted excuse clears just the doubts that the printed rules say, for every pair of answers
+  that conflict.
 - That a race with no bluff goes as it did before there was bluffing, by a digest of 80 such games.
 - That the burrow offers the lap's three inventions, and then its excuse.
 - That `story` prints each answer that a page has shown as said, just once, and no other, with the

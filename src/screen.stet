@@ -103,7 +103,8 @@ pub fn Page.rules(edit self, race: Race) {
       + "latest doubt. You can send it like any fact. He checks your inventions with Bramble first, "
       + "then your excuse, quoting her both answers in the mood he left you in, and then asks his new "
       + "questions. If her excuse is the same, he drops every doubt on that subject. If it isn't, he "
-      + "has another, and you can't bluff again.",
+      + "has another, and you can't bluff again. A doubt over two answers to one question is about "
+      + "that question alone, so an excuse for reading won't clear a doubt about your book.",
   )
   @paragraph("At any time you can type story, to see your story so far, or help or quit.")
 }
