@@ -61,6 +61,30 @@ test "the last line of a new race repeats that race" with scenarios {
   })
 }
 
+test "the seed and the limit come straight under the title, and help doesn't repeat them"
+    with scenarios {
+  with_game(() => {
+    game = start_command("--seed 7 --limit 1")
+    expect becomes_true(1s, () => game.stdout().ends_with("(1, 2 or 3)\n"))
+    expect game.stdout().starts_with(
+      "BOTH OF US ARE HEDGEHOG\nTo run this race again: --seed 7 --limit 1\n\nThe hare laughed"
+    )
+
+    game.type_text("help\n")
+    expect becomes_true(1s, () => game.stdout().count("(1, 2 or 3)\n") == 2)
+    expect game.stdout().count("To run this race again") == 1
+  })
+}
+
+test "with no options, the second line is the same as the last" with scenarios {
+  with_game(() => {
+    printed = run_command("", input: "quit\n").stdout
+    [_, second, .., last] = printed.lines() else panic("there are many lines")
+    expect second == last
+    expect second.starts_with("To run this race again: --seed ") and second.ends_with(" --limit 2")
+  })
+}
+
 test "a whole game is printed with no line left out, down to the end of the record" with scenarios {
   seed = each(0, playthrough.first_bluffer) + each(0..10)
   played = playthrough.sample(seed)
