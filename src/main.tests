@@ -1,4 +1,5 @@
 // These tests run the real main on a simulated machine.
+import unix { SignalKind }
 import server/scenarios { becomes_true, run_command, start_command }
 import ./playthrough
 
@@ -82,6 +83,30 @@ test "with no options, the second line is the same as the last" with scenarios {
     [_, second, .., last] = printed.lines() else panic("there are many lines")
     expect second == last
     expect second.starts_with("To run this race again: --seed ") and second.ends_with(" --limit 2")
+  })
+}
+
+test "however and whenever a race is stopped, what it has printed gives the same race again"
+    with scenarios {
+  seed = each("", "--seed -15136", "--seed {Int.min_value()}", "--seed {Int.max_value()}")
+  limit = each("", "--limit 1", "--limit {Int.max_value()}")
+  input = "2\n".repeat(each(0, 2, 6))
+  signal = each(SignalKind.int, SignalKind.kill)
+  with_game(() => {
+    game = start_command("{seed} {limit}".trim())
+    game.type_text(input)
+    expect game.wait_for_exit(1s) is none
+    game.signal(signal)
+    expect game.wait_for_exit(1s) == Int(signal.exit_code())
+
+    printed = game.stdout()
+    expect printed.lines().all(line => line.size <= 79)
+    options = printed.lines().filter_map(line => line.strip_prefix("To run this race again: "))
+    expect options.size == 1
+
+    // The race that was stopped has all but the ending and the record.
+    again = run_command(options[0], input: input).stdout
+    expect again.cut_text("\nYou curl into a ball.").0 == printed
   })
 }
 
