@@ -21,6 +21,7 @@ None.
 12. The summary in my story never gives us a side that neither of us has taken, and never calls a
     matter explained when it isn't.
 13. What the rules tell me about his remarks and my excuses is true in every race.
+14. The seed and limit that I'm shown at the start give the same race again.
 
 ## Other rules that a player would notice
 - A lap is one length of the field. Odd laps end with the player, and even laps with the twin.
@@ -83,5 +84,7 @@ None.
 - In the final record, the two excuses face each other in a row after that lap's inventions, whenever
   in the lap the player bluffed. A dropped doubt is still shown where he raised it.
 - The twin has one of three habits, which the seed chooses.
+- `To run this race again: --seed N --limit N` comes straight under the title, before the first question,
+  and again as the last line. `help` doesn't repeat it. Ctrl-C just stops the game, with no record.
 - The end of the input is the same as `quit`. Winning, losing and quitting all exit with 0.
   If the input can't be read, the game stops with an error and exit code 1, and shows no record.

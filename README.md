@@ -25,6 +25,8 @@ another.
     tmp/main --seed 7              # the race above
     tmp/main --seed 7 --limit 1    # the same race, with a narrower burrow, which is much harder
 
+The line under the title gives the seed and the limit, so you can run a race again even after Ctrl-C.
+
 Answer with a number or a style, as in `2` or `cosy`. At the burrow, type the facts to send, as in
 `1 3`, or `none`. While a doubt stands, `bluff` offers three excuses for the latest one, and `none`
 backs out. `story` lists your answers so far, and those of Bramble's that she has sent or the hare has
@@ -116,6 +118,7 @@ every ending.
   That includes a question that was still waiting when the player quit, and the excuses' row.
 - That typed lines are read as they were meant, and that the program passes on each line, even a
   blank one, and prints each page whole.
+- That the seed and limit under the title give the same race again, even if the first was interrupted.
 - That the game is fair with the usual limit of 2. Over 200 races, a simulated player who sees only
   the printed page and follows its advice wins at least 195, and one who guesses wins at most 5.
   Neither of them bluffs.

@@ -7,13 +7,16 @@ import ./talk { Answer }
 import ./typing
 
 pub type Game {
+  seed: Int,
   pub readonly race: Race,
   // The excuses are on offer. The race knows nothing of a bluff until one is chosen.
   pub readonly is_choosing_excuse: Bool = false,
   pub readonly is_over: Bool = false,
 }
   claim if @is_choosing_excuse { @race.bluff_refusal() is none }
-  claim every method { @race.burrow.limit == old @race.burrow.limit }
+  claim every method {
+    @seed == old @seed and @race.burrow.limit == old @race.burrow.limit
+  }
 
   // The race is never swapped for one with another history.
   claim every method {
@@ -22,14 +25,19 @@ pub type Game {
   }
 
 pub fn Game.new(seed: Int, limit: Limit) -> Game {
-  claim result.race.burrow.limit == limit
+  claim result.seed == seed and result.race.burrow.limit == limit
 
-  Game { race: Race.new(seed, limit) }
+  Game { seed, race: Race.new(seed, limit) }
+}
+
+pub fn Game.how_to_repeat(self) -> Text {
+  "To run this race again: --seed {@seed} --limit {@race.burrow.limit}"
 }
 
 pub fn Game.opening(self) -> Page {
   var page = Page.new()
   page.add("BOTH OF US ARE HEDGEHOG")
+  page.add(@how_to_repeat())
   page.rules(@race)
   page.arrival(@race)
   @prompt(edit page)

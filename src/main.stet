@@ -32,7 +32,7 @@ fn play(seed: Int, limit: Limit) {
     )
   }
 
-  Console.print("\nTo run this race again: --seed {seed} --limit {limit}")
+  Console.print("\n{game.how_to_repeat()}")
 }
 
 fn main() -> u8 {

@@ -57,8 +57,9 @@ test "the last line of a new race repeats that race" with scenarios {
   with_game(() => {
     input = "1\n2\n3\n1\n"
     first = run_command("--limit 1", input: input)
-    options = first.stdout.cut_text("To run this race again: ").1 else panic("there's no last line")
-    expect run_command(options.trim(), input: input) == first
+    options = first.stdout.lines().last()?.strip_prefix("To run this race again: ")
+      else panic("there's no last line")
+    expect run_command(options, input: input) == first
   })
 }
 
@@ -86,6 +87,16 @@ test "with no options, the second line is the same as the last" with scenarios {
   })
 }
 
+// What a game has printed, if it gets the signal while it waits for the line after these.
+fn printed_until(signal: SignalKind, options: Str, input: Str) -> Text {
+  game = start_command(options)
+  game.type_text(input)
+  expect game.wait_for_exit(1s) is none
+  game.signal(signal)
+  expect game.wait_for_exit(1s) == Int(signal.exit_code())
+  game.stdout()
+}
+
 test "however and whenever a race is stopped, what it has printed gives the same race again"
     with scenarios {
   seed = each("", "--seed -15136", "--seed {Int.min_value()}", "--seed {Int.max_value()}")
@@ -93,20 +104,12 @@ test "however and whenever a race is stopped, what it has printed gives the same
   input = "2\n".repeat(each(0, 2, 6))
   signal = each(SignalKind.int, SignalKind.kill)
   with_game(() => {
-    game = start_command("{seed} {limit}".trim())
-    game.type_text(input)
-    expect game.wait_for_exit(1s) is none
-    game.signal(signal)
-    expect game.wait_for_exit(1s) == Int(signal.exit_code())
-
-    printed = game.stdout()
+    printed = printed_until(signal, "{seed} {limit}".trim(), input)
+    expect not printed.contains("WHAT YOU BOTH SAID")
     expect printed.lines().all(line => line.size <= 79)
     options = printed.lines().filter_map(line => line.strip_prefix("To run this race again: "))
     expect options.size == 1
-
-    // The race that was stopped has all but the ending and the record.
-    again = run_command(options[0], input: input).stdout
-    expect again.cut_text("\nYou curl into a ball.").0 == printed
+    expect printed_until(signal, options[0], input) == printed
   })
 }
 

@@ -24,5 +24,15 @@ expect_text "  have never married (last night). That's been explained."
 expect_text 'YOU:  A lawnmower.'
 test "$(grep -c 'The hare waits' out)" = 2
 
+# The seed is shown while the game still waits for its first answer, even through a pipe.
+mkfifo typed printed
+"$PROGRAM" < typed > printed &
+exec 3> typed 4< printed
+timeout 20 sed '/^Invent something/q' <&4 > out
+kill $!
+exec 3>&- 4<&-
+options=$(sed -n '2s/^To run this race again: //p' out)
+"$PROGRAM" $options < /dev/null | sed '/^Invent something/q' | cmp - out
+
 "$PROGRAM" < /dev/null > out
 expect_text 'To run this race again: --seed '
