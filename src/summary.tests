@@ -117,3 +117,24 @@ test "the summary leaves out a slip that he has only hinted at, though it can lo
   page = flowing(game.respond("2").lines)
   expect page.contains("horse trough") and page.contains("=== FOUND OUT ===")
 }
+
+test "a line that wraps goes on with a deeper indent, so that it doesn't look like another matter" {
+  expect summary_after(7, "{start}, bluff, 1, 1, 2, 1, 2, 1, 2, 2, 1, 1, 1, 2") == [
+    "What you've let slip:",
+    "  You can't read (your book).",
+    "  You have a wife (your spines, your breakfast and the prize money), and you",
+    "    have never married (last night). That's been explained.",
+    "  You have siblings (your coach).",
+    warning,
+  ]
+}
+
+test "a matter's first line may fill all 79 columns" {
+  expect summary_after(7239, "2, 2, bluff, 3, 2, 4 2") == [
+    "What you've let slip:",
+    "  You can swim (your holiday).",
+    "  You can't read (your book), and you can read (your job and your book). That's",
+    "    been explained.",
+    warning,
+  ]
+}
