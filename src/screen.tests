@@ -321,6 +321,32 @@ test "the story has the player's answers, her replies, what he quoted, a summary
   }
 }
 
+// Every way to choose one or more of the answers, in every order.
+fn arrangements(answers: [Answer]) -> List<List<Answer>> {
+  var all = List<List<Answer>>()
+  for first in answers {
+    all.push([first])
+    for rest in arrangements(answers.filter(answer => answer != first)) { all.push([first] + rest) }
+  }
+
+  all
+}
+
+test "whatever a matter's answers, just its first line is outdented, and each line is full" {
+  matter = each(Matter.all)
+  is_explained = each(false, true)
+  slips = all_answers().filter(answer => not sides_taken(matter, [answer]).is_empty())
+  for answers in arrangements(slips) {
+    var page = Page.new()
+    page.summary_item(sides_taken(matter, answers), answers, is_explained)
+    for at, line in page.lines {
+      expect line == (if at == 0 { "  " } else { "    " }) + flowing([line])
+      expect line.size <= 79
+      if page.lines.get(at + 1)?.words().first() is some(next) { expect "{line} {next}".size > 79 }
+    }
+  }
+}
+
 // This goes by the printed pages alone. They show an answer as said by putting it after "YOU:" or
 // in quotes, whoever is speaking, and a menu does neither.
 test "the story has each answer that a page has shown as said, just once, and no other" {
