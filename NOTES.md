@@ -61,6 +61,8 @@ None.
   agrees with the player's answer to a check, that tells the player hers, so it has her place in the order.
 - The line ends with `That's been explained.` once he has accepted an excuse for that matter. An excuse
   for a question doesn't earn that, and nor does one that's still to be checked, or that failed.
+- A matter's first line is indented by two spaces, and any further line by four. Each takes as many whole
+  words as fit in 79 columns.
 - From lap 3 on, `story` ends with `Bramble may have let something slip in an answer that isn't listed
   here.`, unindented and straight under the summary, whatever she has said or sent. Lap 1 has no such line.
 - Once the race is won or lost, any line brings the two conversations, even `story` or `help`.

@@ -111,7 +111,8 @@ every ending.
   right labels and in the right order.
 - That `story` doesn't change by a word when an answer of hers that you haven't been told is changed,
   and that its warning is there on every lap but the first.
-- That the summary prints those sides and marks in the right words and order, with the right subjects.
+- That the summary prints those sides and marks in the right words and order, with the right subjects,
+  and how it indents and wraps each line that it could have.
 - That he meets each answer and excuse with the retort that's written beside it, for all 135. That the
   retort suits it needs a reader.
 - That the two columns at the end have every question, remark, answer, reason and reaction, in order.

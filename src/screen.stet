@@ -28,6 +28,15 @@ pub fn Page.labeled(edit self, label: Str, text: Str) { @lines.append(hanging(la
 
 pub fn Page.add(edit self, text: Str) { @labeled("", text) }
 
+// Adds an item of a list. Its first line is indented by two spaces, and any others by four.
+fn Page.list_item(edit self, text: Str) {
+  lines = hanging("  ", text, width)
+  @lines.push(lines[0])
+  if lines.size > 1 {
+    @labeled("    ", lines[1..].map(line => line.trim()).join(" "))
+  }
+}
+
 pub fn Page.add_verbatim(edit self, line: Str) { @lines.push(line) }
 
 // Adds text after a blank line.
@@ -349,7 +358,7 @@ fn sides_taken(matter: Matter, answers: [Answer]) -> List<Stance> {
 fn Page.summary_item(edit self, sides: [Stance], answers: [Answer], is_explained: Bool) {
   clauses = sides.map(side => "{side.words()} ({in_a_list(subjects_on(side, answers))})")
   sentence = capitalized(clauses.join(", and "))
-  @labeled("  ", if is_explained { "{sentence}. That's been explained." } else { "{sentence}." })
+  @list_item(if is_explained { "{sentence}. That's been explained." } else { "{sentence}." })
 }
 
 // What the answers that take this side were about, each once.

@@ -57,11 +57,11 @@ test "a matter is explained once he has accepted the excuse, and not before" {
   at_burrow = "{start}, bluff, 1, 1, 2, 1, 2, 1"
   expect summary_after(7, at_burrow) == with_marriage([
     "  You have a wife (your spines and your breakfast), and you have never married",
-    "  (last night).",
+    "    (last night).",
   ])
   expect summary_after(7, "{at_burrow}, 2, 2, 1, 1, 1, 2") == with_marriage([
     "  You have a wife (your spines, your breakfast and the prize money), and you",
-    "  have never married (last night). That's been explained.",
+    "    have never married (last night). That's been explained.",
   ])
 }
 

@@ -15,9 +15,9 @@ expect_text '| BRAMBLE, AT THE BOTTOM'
 printf '%s\n' 2 2 1 '1 3' bluff 2 1 2 1 1 1 4 | "$PROGRAM" --seed 7 > out
 expect_text '=== LAP 5 OF 9 === Doubts: 0 of 3 ==='
 
-# The story ends with a summary, which knows of an excuse that he has accepted.
+# The story has a summary, which knows of an excuse that he has accepted.
 printf '%s\n' 2 2 2 none bluff 1 1 2 1 2 1 2 2 1 1 1 2 story | "$PROGRAM" --seed 7 > out
-expect_text "  have never married (last night). That's been explained."
+expect_text "    have never married (last night). That's been explained."
 
 # Neither a huge line nor bytes that aren't text cost a turn.
 { head -c 20000000 /dev/zero | tr '\0' '1'; printf '\n\377\376\n3\n'; } | "$PROGRAM" --seed 7 > out
