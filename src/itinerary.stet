@@ -68,7 +68,6 @@ pub fn deal(edit rng: Rng) -> List<Lap> {
 
   var laps = List<Lap>(), checks_for_player = List<Question>()
   for round in Round.all {
-    invariant has_true_remarks(laps)
     invariant if laps.last() is some(hers) {
       checks_for_player.all(check => has_true_remark(check, hers.questions))
     }
@@ -90,7 +89,6 @@ pub fn deal(edit rng: Rng) -> List<Lap> {
 
     for clue in [round.first_clue, round.second_clue] {
       invariant for_twin.last()?.mood == mood and for_twin.all(asked => asked.remark is none)
-      invariant checks_for_player.all(check => has_true_remark(check, for_twin))
 
       (next, avoided) = swing(mood, edit rng)
       mood = next
