@@ -332,6 +332,14 @@ fn arrangements(answers: [Answer]) -> List<List<Answer>> {
   all
 }
 
+fn expect_item_layout(lines: [Text]) {
+  for at, line in lines {
+    expect line == (if at == 0 { "  " } else { "    " }) + flowing([line])
+    expect line.size <= 79
+    if lines.get(at + 1)?.words().first() is some(next) { expect "{line} {next}".size > 79 }
+  }
+}
+
 test "whatever a matter's answers, just its first line is outdented, and each line is full" {
   matter = each(Matter.all)
   is_explained = each(false, true)
@@ -339,12 +347,17 @@ test "whatever a matter's answers, just its first line is outdented, and each li
   for answers in arrangements(slips) {
     var page = Page.new()
     page.summary_item(sides_taken(matter, answers), answers, is_explained)
-    for at, line in page.lines {
-      expect line == (if at == 0 { "  " } else { "    " }) + flowing([line])
-      expect line.size <= 79
-      if page.lines.get(at + 1)?.words().first() is some(next) { expect "{line} {next}".size > 79 }
-    }
+    expect_item_layout(page.lines)
   }
+}
+
+// Today's answers never fill a second line, but new wording could.
+test "an item of any length keeps its words, and fills each line" (sizes: List<u8>) {
+  text = (sizes + [0]).map(size => "x".repeat(1 + size % 20)).join(" ")
+  var page = Page.new()
+  page.list_item(text)
+  expect flowing(page.lines) == text
+  expect_item_layout(page.lines)
 }
 
 // This goes by the printed pages alone. They show an answer as said by putting it after "YOU:" or
