@@ -75,3 +75,11 @@ The two questions above are still open.
 3. **Ctrl-C loses the record and the seed.** Run with no `--seed`, answer twice and press Ctrl-C. The seed
    is printed only on the last line, so that race can't be played again. `quit` and Ctrl-D give both.
    Should the opening show the seed too?
+
+## 2027-01-09, the owner's answers
+
+All five questions above are settled.
+- The summary goes on leaving out answers that the player hasn't been told, and `story` now says so.
+- He goes on checking the inventions before the excuse, even when that ends the race first.
+- The rules now say which mood he never denies, and that a doubt about a question needs its own excuse.
+- The seed and the limit are shown under the title.
