@@ -2,26 +2,10 @@
 import ./excuses
 import ./game { Game }
 import ./playthrough { flowing }
+import ./scripted { game_after, marriage_doubt, play }
 import ./talk { Issue, Style }
 
-// With seed 7, this reaches lap 3 with one doubt, about marriage. He'll leave that lap cross, for
-// which her habit is grand.
-const start = "2, 2, 1, 1 3"
-
 const reminder = "You can type bluff to explain away his latest doubt."
-
-// Types lines that have commas between them, and returns the last one's page.
-fn Game.play(edit self, lines: Str) -> Text {
-  var page: Text = ""
-  for line in lines.split(',') { page = flowing(@respond(line).lines) }
-  page
-}
-
-fn game_after(seed: Int, lines: Str) -> Game {
-  var game = Game.new(seed, 2)
-  _ = game.play(lines)
-  game
-}
 
 fn excuse_menu(issue: Issue) -> Text {
   items = Style.all.map(style => "{Int(style) + 1} {style.name} {excuses.entry(issue, style).line}")
@@ -30,7 +14,7 @@ fn excuse_menu(issue: Issue) -> Text {
 
 fn expect_refusal(before: Game, reason: Str) {
   var game = copy before
-  page = game.play("bluff")
+  page = play(edit game, "bluff")
   expect page.starts_with("You can't bluff. {reason}") and not page.contains(reminder)
   expect game == before
 }
@@ -38,13 +22,13 @@ fn expect_refusal(before: Game, reason: Str) {
 test "the player sees both answers and three excuses, and then returns to the waiting question" {
   var game = game_after(7, "2, 2, 1")
   expect game.respond("1 3").lines.count(line => line == reminder) == 1
-  expect game.play(" Bluff ")
+  expect play(edit game, " Bluff ")
     == "You think fast. His doubt is about marriage, and this is what he heard. "
       + "On lap 1, about your spines, you said \"Five thousand and two. My wife counts them to get "
       + "to sleep.\" On lap 2, about last night, you said \"At a ball, refusing dukes. I've never "
       + "married. It would be unfair on the rest.\" You could say: {excuse_menu(:matter(:marriage))}"
 
-  page = game.play(each("1", "grand"))
+  page = play(edit game, each("1", "grand"))
   expect page.starts_with(
     "YOU: She married me. I never married her back. HARE: Has anybody told her?"
   )
@@ -52,22 +36,22 @@ test "the player sees both answers and three excuses, and then returns to the wa
 }
 
 test "a slip or a command brings the excuses again, and none leaves the race as it was" {
-  before = game_after(7, start)
-  var game = game_after(7, "{start}, bluff")
+  before = game_after(7, marriage_doubt)
+  var game = game_after(7, "{marriage_doubt}, bluff")
   for line in ["4", "story", "", "1 2", "help", "bluff"] {
-    expect game.play(line).ends_with(excuse_menu(:matter(:marriage)))
+    expect play(edit game, line).ends_with(excuse_menu(:matter(:marriage)))
     expect game.race == before.race
   }
 
-  expect game.play("none").contains("Where were you at midnight last night? 1 grand")
+  expect play(edit game, "none").contains("Where were you at midnight last night? 1 grand")
   expect game == before
-  expect game.play("bluff, 2").starts_with("YOU: We keep meaning to get up for the wedding")
+  expect play(edit game, "bluff, 2").starts_with("YOU: We keep meaning to get up for the wedding")
   expect_refusal(game, "You have already made an excuse on this lap.")
 }
 
 test "a player who quits at the excuses has said nothing" {
-  var bluffer = game_after(7, "{start}, bluff"), quitter = game_after(7, start)
-  expect bluffer.play("quit") == quitter.play("quit") and bluffer.is_over
+  var bluffer = game_after(7, "{marriage_doubt}, bluff"), quitter = game_after(7, marriage_doubt)
+  expect play(edit bluffer, "quit") == play(edit quitter, "quit") and bluffer.is_over
 }
 
 test "bluff is refused as the first line of any race" (seed: Int) {
@@ -75,25 +59,27 @@ test "bluff is refused as the first line of any race" (seed: Int) {
 }
 
 test "bluff is refused at a burrow" {
-  lines = each("2, 2, 1", "{start}, 1, 2, 1, 1, 1", "{start}, bluff, 2, 1, 2, 1, 1, 1")
+  lines =
+    each("2, 2, 1", "{marriage_doubt}, 1, 2, 1, 1, 1", "{marriage_doubt}, bluff, 2, 1, 2, 1, 1, 1")
   expect_refusal(game_after(7, lines), "He has gone")
 }
 
 test "bluff is refused on lap 9" {
-  game = game_after(7, "{start}, 1, 2, 1, 1, 1, none, 2, 1, 1, 2, 1, 1 3, 3, 2, 2, 2, 3, 3")
+  game =
+    game_after(7, "{marriage_doubt}, 1, 2, 1, 1, 1, none, 2, 1, 1, 2, 1, 1 3, 3, 2, 2, 2, 3, 3")
   expect game.race.lap == 9 and game.race.hare.standing().size == 1
   expect_refusal(game, "This is the last lap")
 }
 
 test "the excuse is number 4 at the burrow, and takes room like any other fact" {
-  var game = game_after(7, "{start}, bluff, 2, 1, 2, 1, 1")
-  expect game.play("1").ends_with(
+  var game = game_after(7, "{marriage_doubt}, bluff, 2, 1, 2, 1, 1")
+  expect play(edit game, "1").ends_with(
     "3 grand 'Checkmate.' 4 cosy {excuses.entry(:matter(:marriage), :cosy).line} Send which? "
       + "(numbers with spaces between, or none)"
   )
-  expect game.play("1 2 4").starts_with("That won't fit")
+  expect play(edit game, "1 2 4").starts_with("That won't fit")
 
-  page = game.play("4")
+  page = play(edit game, "4")
   expect page.starts_with("You send word of your excuse for marriage.")
   expect page.count("BURROW:") == 1 and page.contains("BURROW: He asked \"What made your legs")
 }
@@ -106,20 +92,20 @@ test "the rules explain bluffing, with the order of his checks" {
 }
 
 test "an excuse that was sent is backed up, and he never doubts that matter again" {
-  var game = game_after(7, "{start}, bluff, 2, 1, 2, 1, 1, 1")
-  expect game.play("4").contains(
+  var game = game_after(7, "{marriage_doubt}, bluff, 2, 1, 2, 1, 1, 1")
+  expect play(edit game, "4").contains(
     "I drop every doubt about marriage, and I beg your pardon. That leaves no doubts. "
       + "=== LAP 5 OF 9 === Doubts: 0 of 3 ==="
   )
-  expect game.play("2, 1, 1, 1, 2").starts_with(
+  expect play(edit game, "2, 1, 1, 1, 2").starts_with(
     "YOU: All of it on an anniversary supper for my wife. HARE: Don't make me like you."
   )
   expect game.race.hare.standing().is_empty()
 }
 
 test "an excuse that she doesn't share is a second doubt, and the end of bluffing" {
-  var game = game_after(7, "{start}, bluff, 2, 1, 2, 1, 1, 1")
-  page = game.play("none")
+  var game = game_after(7, "{marriage_doubt}, bluff, 2, 1, 2, 1, 1, 1")
+  page = play(edit game, "none")
   expect page.count("BURROW:") == 2
   expect page.contains("BURROW: He asked \"What made your legs")
   expect page.contains("BURROW: He asked \"What is your family motto?")
@@ -138,17 +124,17 @@ const two_doubts = "3, 3, 3, 1, 1, 1"
 
 test "a bluff takes on the latest doubt, and the next one takes on the doubt that's left" {
   var game = game_after(7, two_doubts)
-  expect game.play("bluff").ends_with(excuse_menu(:question(:book)))
-  expect game.play("2, 3, 3, 1, 2 4").contains(
+  expect play(edit game, "bluff").ends_with(excuse_menu(:question(:book)))
+  expect play(edit game, "2, 3, 3, 1, 2 4").contains(
     "I drop every doubt about your book, and I beg your pardon. That leaves 1 doubt. "
       + "=== LAP 5 OF 9 === Doubts: 1 of 3 ==="
   )
-  expect game.play("bluff").ends_with(excuse_menu(:question(:friend)))
+  expect play(edit game, "bluff").ends_with(excuse_menu(:question(:friend)))
 }
 
 test "a third doubt ends the race before he gets to the excuse" {
   var game = game_after(7, "{two_doubts}, bluff, 2, 3, 3, 3")
-  page = game.play("2 4")
+  page = play(edit game, "2 4")
   expect page.contains("about your first word") and page.contains("=== FOUND OUT ===")
   expect not page.contains("I drop")
 
@@ -159,20 +145,20 @@ test "a third doubt ends the race before he gets to the excuse" {
 
 test "she has heard both answers of the doubt that she explained, and avoids both sides" {
   var bluffer = Game.new(219, 2), other = Game.new(219, 2)
-  page = bluffer.play("1, 2, bluff, 1, 1, 3 4")
+  page = play(edit bluffer, "1, 2, bluff, 1, 1, 3 4")
   expect page.contains("I drop every doubt about siblings")
   expect page.contains("=== LAP 3 OF 9 === Doubts: 0 of 3 ===")
   legs = bluffer.race.exchange_about(:chat(:legs), :bottom) else panic("he asked her")
   expect legs.said.answer.line().starts_with("They were made to measure") and legs.reason == :dodged
 
-  page_without = other.play("1, 2, 1, 3")
+  page_without = play(edit other, "1, 2, 1, 3")
   expect page_without.contains("Carrying my little brothers up to bed. There are nine.")
   expect page_without.contains("=== LAP 3 OF 9 === Doubts: 2 of 3 ===")
 }
 
 test "the story has the player's excuse where they gave it, and hers if he quoted it" {
-  var game = game_after(7, "{start}, bluff, 2, 1, 2, 1, 1, 1, none")
-  story = game.play("story")
+  var game = game_after(7, "{marriage_doubt}, bluff, 2, 1, 2, 1, 1, 1, none")
+  story = play(edit game, "story")
   expect story.contains(
     "It's a bit much. not sent Excuse for marriage: We keep meaning to get up for the wedding, but "
       + "it's so warm in bed. checked About last night:"
@@ -182,15 +168,15 @@ test "the story has the player's excuse where they gave it, and hers if he quote
 
 test "the story has an excuse that both gave just once" {
   (message, label) = each(("none", "not sent"), ("4", "sent"))
-  var game = game_after(7, "{start}, bluff, 1, 1, 2, 1, 1, 1")
-  expect game.play(message).contains("I drop every doubt about marriage")
-  story = game.play("story")
+  var game = game_after(7, "{marriage_doubt}, bluff, 1, 1, 2, 1, 1, 1")
+  expect play(edit game, message).contains("I drop every doubt about marriage")
+  story = play(edit game, "story")
   expect story.contains("It's a bit much. {label} Excuse for marriage: She married me.")
   expect story.count("Excuse for") == 1
 }
 
 test "the story keeps the answers of a dropped doubt" {
-  var game = game_after(7, "{start}, bluff, 2, 2, 2, 1, 1, 1, 4")
+  var game = game_after(7, "{marriage_doubt}, bluff, 2, 2, 2, 1, 1, 1, 4")
   expect game.race.hare.explained == [:matter(:marriage)]
-  expect game.play("story").contains("quoted About last night: At a ball, refusing dukes.")
+  expect play(edit game, "story").contains("quoted About last night: At a ball, refusing dukes.")
 }

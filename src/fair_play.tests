@@ -1,7 +1,7 @@
 // Is the game fair? These players see only the printed page, and type lines as a person would.
 import random
 import ./game { Game }
-import ./playthrough { all_answers, chat_topics }
+import ./playthrough { all_answers, chat_topics, flowing }
 import ./talk { Answer, Style, Topic, conflict }
 import ./twin { Mood }
 
@@ -24,7 +24,7 @@ fn Attentive.habit(self, mood: Mood) -> Style {
 }
 
 fn Attentive.type_line(edit self, lines: [Text]) -> Text {
-  @page = lines.join(" ").words().list().join(" ")
+  @page = flowing(lines)
   if @rules.is_empty() { @rules = @page }
   if @page.contains("He yawns.") { @dull = @inventions.last() }
 

@@ -1,43 +1,37 @@
 import ./dialogue
-import ./playthrough
-
-fn flowing(page: Page) -> Text { playthrough.flowing(page.lines) }
-
-fn game_after(seed: Int, lines: [Str]) -> Game {
-  var game = Game.new(seed, 2)
-  for line in lines { _ = game.respond(line) }
-  game
-}
+import ./playthrough { flowing }
+import ./scripted { game_after, play }
 
 test "the limit that's stated is the one that's kept" {
   limit: Limit = each(1, 2)
   var game = Game.new(7, limit)
-  expect flowing(game.opening()).contains("send her up to {limit} fact")
+  expect flowing(game.opening().lines).contains("send her up to {limit} fact")
   _ = game.respond("1")
   _ = game.respond("2")
-  expect flowing(game.respond("3")).contains("It carries {limit} fact")
-  expect flowing(game.respond("123"[..limit + 1])).contains("That won't fit")
+  expect play(edit game, "3").contains("It carries {limit} fact")
+  expect play(edit game, "123"[..limit + 1]).contains("That won't fit")
   expect game.race.burrow.messages.is_empty()
   _ = game.respond("123"[..limit])
   expect game.race.burrow.messages[0].facts == game.race.inventions(1)[..limit]
 }
 
 test "a mistyped line costs nothing, and the prompt comes again" (seed: Int) {
-  var game = game_after(seed, ["1", "2", "3"][..each(0, 3)])
+  var game = each(Game.new(seed, 2), game_after(seed, "1, 2, 3"))
   before = copy game.race
   page = game.respond(each("", "4", "1 1", "1 2 3", "grnd", "help", "story", "\u{fffd}"))
   expect game.race == before and not game.is_over
-  expect flowing(page).ends_with(if before.turn() is :burrow { "or none)" } else { "(1, 2 or 3)" })
+  expect flowing(page.lines)
+    .ends_with(if before.turn() is :burrow { "or none)" } else { "(1, 2 or 3)" })
 }
 
-test "q, the key below 1, doesn't end the race" { expect not game_after(7, ["1", "q"]).is_over }
+test "q, the key below 1, doesn't end the race" { expect not game_after(7, "1, q").is_over }
 
 test "0, which isn't on the burrow's list, doesn't use up the message" {
-  expect game_after(7, ["1", "2", "3", "0"]).race.turn() is :burrow
+  expect game_after(7, "1, 2, 3, 0").race.turn() is :burrow
 }
 
 test "a single key changes the game only if it's a number on the menu" {
-  before = game_after(7, ["1", "2", "3"][..each(0, 3)])
+  before = each(Game.new(7, 2), game_after(7, "1, 2, 3"))
   for code in 0..128 {
     key = "{Char(u8(code))}"
     var game = copy before
@@ -48,40 +42,40 @@ test "a single key changes the game only if it's a number on the menu" {
 
 test "help repeats the rules, with the true numbers of laps, doubts and facts" {
   var game = Game.new(7, 4)
-  help = flowing(game.respond(each("help", "?")))
+  help = play(edit game, each("help", "?"))
   for words in ["a race of 9 laps", "At 3 doubts", "up to 4 facts"] {
-    expect help.contains(words) and flowing(game.opening()).contains(words)
+    expect help.contains(words) and flowing(game.opening().lines).contains(words)
   }
 }
 
 test "spaces and capitals don't matter" {
-  expect game_after(7, ["  Cosy "]).race == game_after(7, ["2"]).race
-  expect game_after(7, ["QUIT"]).is_over
+  expect game_after(7, "  Cosy ").race == game_after(7, "2").race
+  expect game_after(7, "QUIT").is_over
 }
 
 test "the story has what was said, sent and received, and keeps the twin's other answer back" {
-  var game = game_after(7, ["3", "3", "3", "1"])
-  story = flowing(game.respond("story"))
+  var game = game_after(7, "3, 3, 3, 1")
+  story = play(edit game, "story")
   expect story.contains("sent About your coach: A lawnmower. not sent About your spines: Eleven.")
   expect story.contains("from her About your book: The big cookery one.")
   expect not story.contains("About last night")
 }
 
 test "the story keeps a fact that she sent, even after the player has contradicted it" {
-  var game = game_after(7, ["3", "3", "3", "1", "1", "3"])
-  story = flowing(game.respond("story"))
+  var game = game_after(7, "3, 3, 3, 1, 1, 3")
+  story = play(edit game, "story")
   expect story.contains("About your book: The Highway Code.")
   expect story.contains("from her About your book: The big cookery one. I can't read,")
 }
 
 // The story's lines, without its heading or the prompt that follows it.
-fn story_after(seed: Int, lines: [Str]) -> List<Text> {
+fn story_after(seed: Int, lines: Str) -> List<Text> {
   var game = game_after(seed, lines)
   game.respond("story").lines.split_where(line => line.is_empty())[1][1..]
 }
 
 test "the story ends with the answers of hers that he quoted, at her end or at the player's" {
-  expect story_after(1, ["2", "1", "2", "2 3", "3", "3"]) == [
+  expect story_after(1, "2, 1, 2, 2 3, 3, 3") == [
     "  not sent  About your best day: The day I fell into a trifle.",
     "  sent      About your first word: 'Checkmate.'",
     "  sent      About your job: I read bedtime stories to dormice. We've never",
@@ -97,7 +91,7 @@ test "the story ends with the answers of hers that he quoted, at her end or at t
 }
 
 test "an answer that he has only hinted at stays out of the story" {
-  expect story_after(49, ["1", "2", "2", "1 2"]) == [
+  expect story_after(49, "1, 2, 2, 1 2") == [
     "  sent      About your coach: A cheetah, in my years abroad. I soon had to let",
     "            him go.",
     "  sent      About the prize money: All of it on an anniversary supper for my",
@@ -109,7 +103,7 @@ test "an answer that he has only hinted at stays out of the story" {
 }
 
 test "an answer that was both sent and quoted is listed once, as from her" {
-  expect story_after(7, ["3", "3", "3", "1", "1", "3"]) == [
+  expect story_after(7, "3, 3, 3, 1, 1, 3") == [
     "  sent      About your coach: A lawnmower.",
     "  not sent  About your spines: Eleven. The rest are painted on.",
     "  not sent  About your friend: A conker. He's gone very quiet since the autumn.",
@@ -131,12 +125,12 @@ test "a quoted answer that the player gave, before or since, keeps the player's 
     "  sent      About your friend: The Moon. She follows me everywhere. It's a bit",
     "            much.",
   ]
-  expect story_after(7, ["2", "2", "1", "1 3"])
+  expect story_after(7, "2, 2, 1, 1 3")
     == first_lap + [
       "  quoted    About last night: At a ball, refusing dukes. I've never married. It",
       "            would be unfair on the rest.",
     ]
-  expect story_after(7, ["2", "2", "1", "1 3", "1"])
+  expect story_after(7, "2, 2, 1, 1 3, 1")
     == first_lap + [
       "  checked   About last night: At a ball, refusing dukes. I've never married. It",
       "            would be unfair on the rest.",
@@ -144,7 +138,7 @@ test "a quoted answer that the player gave, before or since, keeps the player's 
 }
 
 test "an answer that he has quoted in two doubts is listed once" {
-  story = playthrough.flowing(story_after(16, ["3", "1", "2", "2 3", "3", "3", "1"]))
+  story = flowing(story_after(16, "3, 1, 2, 2 3, 3, 3, 1"))
   expect story.ends_with(
     "Abroad comes to me. quoted About your treasure: A medal from the Pope. I popped over to Rome "
       + "for it."
@@ -152,7 +146,7 @@ test "an answer that he has quoted in two doubts is listed once" {
 }
 
 test "with no doubt and no reply, the story has just the player's answers" {
-  expect story_after(7, ["3", "3", "3", "1 3"]) == [
+  expect story_after(7, "3, 3, 3, 1 3") == [
     "  sent      About your coach: A lawnmower.",
     "  not sent  About your spines: Eleven. The rest are painted on.",
     "  sent      About your friend: A conker. He's gone very quiet since the autumn.",
@@ -182,7 +176,9 @@ test "every doubt is shown as it arises, and every line fits the screen" (
     expect page.lines.all(printed => printed.size <= 79)
     raised = game.race.hare.doubts[known..]
     expect page.lines.count(printed => printed == "That's a doubt.") == raised.size
-    for doubt in raised { expect flowing(page).contains(dialogue.accusation(doubt)) }
+    for doubt in raised {
+      expect flowing(page.lines).contains(dialogue.accusation(doubt))
+    }
   }
 
   expect not game.is_over

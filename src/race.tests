@@ -3,6 +3,7 @@ import sha256
 import ./burrow { TooManyFacts }
 import ./playthrough { Step, first_bluffer, issue_of, sample, sample_count, standing_after }
 import ./screen { Page }
+import ./scripted { game_after, marriage_doubt }
 import ./talk { Issue, conflict }
 
 fn harmless_style(topic: Topic) -> Style {
@@ -135,27 +136,13 @@ fn replay_from_her_side(race: Race) {
   expect alone.knows == race.twin.knows
 }
 
-// Lap 3 of a race with one doubt, about marriage. He'll leave cross, for which her habit is grand.
-fn doubted_over_marriage() -> Race {
-  var race = Race.new(7, 2)
-  for style in [Style.cosy, Style.cosy, Style.grand] { _ = race.answer(style) }
-  _ = race.send([race.sendable()[0], race.sendable()[2]])
-  race
-}
-
-// The same race at that lap's burrow, after a bluff at its first question.
+// The burrow of lap 3, after a bluff about marriage at that lap's first question.
 fn after_bluffing(excuse: Style) -> Race {
-  var race = doubted_over_marriage()
-  _ = race.bluff(excuse)
-  for style in [Style.grand, Style.cosy, Style.grand, Style.grand, Style.grand] {
-    _ = race.answer(style)
-  }
-
-  race
+  game_after(7, "{marriage_doubt}, bluff, {excuse.name}, 1, 2, 1, 1, 1").race
 }
 
 test "a bluff leaves the question waiting and the doubt standing, and can't be repeated" {
-  var race = doubted_over_marriage()
+  var race = game_after(7, marriage_doubt).race
   waiting = race.turn()
   expect race.bluff_refusal() is none
   expect race.bluff(:cosy).said.answer

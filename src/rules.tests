@@ -3,15 +3,9 @@ import ./game { Game }
 import ./hare { Hare, Remembered }
 import ./itinerary { Remark }
 import ./playthrough { all_answers, all_issues, flowing }
+import ./scripted { play }
 import ./talk { Answer, Issue, conflict }
 import ./twin { Mood }
-
-// Types lines that have commas between them, and returns the last one's page.
-fn Game.play(edit self, lines: Str) -> Text {
-  var page: Text = ""
-  for line in lines.split(',') { page = flowing(@respond(line).lines) }
-  page
-}
 
 const denial_rule =
   "When he tells you a mood that he wasn't in, it's never the one that he had just changed from."
@@ -19,14 +13,14 @@ const denial_rule =
 test "HIS MOODS ends with the rule that settles which mood he was in" {
   var game = Game.new(1666, 2)
   expect flowing(game.opening().lines).contains("{denial_rule} BRAMBLE She gives")
-  _ = game.play("1, 3, 1, 2, 3, 1, 3, 1, 3, 3, 3, 1, 1, 2, 3, 2 3, 3")
-  help = game.play("help")
+  _ = play(edit game, "1, 3, 1, 2, 3, 1, 3, 1, 3, 3, 3, 1, 1, 2, 3, 2 3, 3")
+  help = play(edit game, "help")
   expect help.contains("{denial_rule} BRAMBLE She gives")
   expect help.contains("I wasn't smug when I asked about your home.")
 
   var other = copy game
-  expect not game.play("1").contains("That's a doubt.")
-  expect other.play("3").contains("That's a doubt.")
+  expect not play(edit game, "1").contains("That's a doubt.")
+  expect play(edit other, "3").contains("That's a doubt.")
 }
 
 // What the player is told of his moods on one of the twin's laps.
@@ -62,7 +56,7 @@ fn moods_behind_clues() -> Map<Clues, Set<(Mood, Mood)>> {
 // A rule that's false would rule out too much, and one that's missing would rule out too little.
 test "by the printed rules, his remarks leave open just the moods that he could have been in" {
   var game = Game.new(7, 2)
-  rules = each(flowing(game.opening().lines), game.play("help"))
+  rules = each(flowing(game.opening().lines), play(edit game, "help"))
   pairs = Mood.all.flat_map(first => Mood.all.map(second => (first, second)))
   for clues, moods in moods_behind_clues() {
     left_open = pairs.filter(
@@ -80,10 +74,10 @@ const question_rule =
 test "BLUFFING ends with the rule that says why a doubt about the book outlasts one about reading" {
   var game = Game.new(7239, 2)
   expect flowing(game.opening().lines).contains("{question_rule} At any time")
-  expect game.play("2, 2, bluff, 3, 2, 4 2")
+  expect play(edit game, "2, 2, bluff, 3, 2, 4 2")
     .contains("I drop every doubt about reading, and I beg your pardon. That leaves 1 doubt.")
-  expect game.play("help").contains("{question_rule} At any time")
-  expect game.play("bluff").contains("His doubt is about your book")
+  expect play(edit game, "help").contains("{question_rule} At any time")
+  expect play(edit game, "bluff").contains("His doubt is about your book")
 }
 
 // Whether a reader of these rules would take a doubt over two answers to be on an excuse's subject.
@@ -119,7 +113,7 @@ fn does_clear(subject: Issue, a: Answer, b: Answer) -> Bool {
 
 test "an excuse clears just the doubts that the printed rules say, for any excuse and any doubt" {
   var game = Game.new(7, 2)
-  rules = each(flowing(game.opening().lines), game.play("help"))
+  rules = each(flowing(game.opening().lines), play(edit game, "help"))
   answers = all_answers().filter(answer => not answer.is_excuse())
   for a in answers {
     for b in answers.filter(other => conflict(a, other)) {

@@ -1,5 +1,6 @@
 import ./game { Game }
 import ./playthrough { Step, first_bluffer, flowing, sample, sample_count }
+import ./scripted { game_after, marriage_doubt, play }
 import ./talk { Style }
 
 // Plays up to `turns` turns in one style, with a burrow that carries everything. A player who is
@@ -116,9 +117,8 @@ test "the record has each topic once, with the true lap and reason, wherever the
 }
 
 test "a player who quits at a question isn't told that it was never asked" {
-  var game = Game.new(7, 2)
-  for line in ["3", "3", "3"] { _ = game.respond(line) }
-  expect flowing(game.respond("1").lines).contains("Remind me. Where were you at midnight")
+  var game = game_after(7, "3, 3, 3")
+  expect play(edit game, "1").contains("Remind me. Where were you at midnight")
   expect game.respond("quit").lines.has("(Lap 3)                                | (Lap 2)")
 }
 
@@ -187,21 +187,13 @@ fn cells(race: Race) -> List<(Text, Text)> {
     .map(rows => (flowing(rows.map(row => "{row[..38]}")), flowing(rows.map(row => "{row[40..]}"))))
 }
 
-// The player bluffs about marriage at the first question of lap 3, and then plays on a little.
-fn after_a_bluff(answers: [Style]) -> Race {
-  var race = Race.new(7, 2)
-  for style in [Style.cosy, Style.cosy, Style.grand] { _ = race.answer(style) }
-  _ = race.send([race.sendable()[0], race.sendable()[2]])
-  _ = race.bluff(:grand)
-  for style in answers { _ = race.answer(style) }
-  race
-}
+// The player bluffs about marriage at the first question of lap 3.
+const bluff = "{marriage_doubt}, bluff, 1"
 
 const my_excuse = "(Lap 3) (You bluff about marriage.) YOU: She married me. I never married her back. HARE: Has anybody told her?"
 
 test "the excuses face each other after the lap's inventions, and the dropped doubt stays put" {
-  var race = after_a_bluff([:grand, :cosy, :grand, :grand, :grand])
-  _ = race.send([])
+  race = game_after(7, "{bluff}, 1, 2, 1, 1, 1, none").race
   [_, _, _, last_night, _, _, _, first_word, excuses, motto, _] = cells(race) else panic("11 rows")
   expect last_night.1.ends_with("So you have a wife, and you have never married?")
   expect first_word.0.contains("your first word?") and motto.1.contains("your family motto?")
@@ -217,6 +209,7 @@ test "the excuses face each other after the lap's inventions, and the dropped do
 }
 
 test "an excuse is the last row if the player stops on its lap, even after a waiting question" {
-  answers: List<Style> = [:grand, :cosy, :grand, :grand, :grand]
-  expect cells(after_a_bluff(answers[..each(0..=5)])).last() == (my_excuse, "(Never asked.)")
+  var game = game_after(7, bluff)
+  for line in ["1", "2", "1", "1", "1"][..each(0..=5)] { _ = game.respond(line) }
+  expect cells(game.race).last() == (my_excuse, "(Never asked.)")
 }

@@ -1,14 +1,6 @@
 // The summary that ends the story, as the player reads it.
 import ./burrow { Limit }
-import ./game { Game }
-import ./playthrough { flowing }
-
-// Types lines that have commas between them.
-fn game_after(seed: Int, lines: Str, limit: Limit = 2) -> Game {
-  var game = Game.new(seed, limit)
-  for line in lines.split(',') { _ = game.respond(line) }
-  game
-}
+import ./scripted { game_after, play }
 
 // The story's last paragraph.
 fn summary_after(seed: Int, lines: Str, limit: Limit = 2) -> List<Text> {
@@ -114,7 +106,7 @@ test "the summary leaves out a slip that he has only hinted at, though it can lo
   ]
 
   var game = game_after(-15136, lines)
-  page = flowing(game.respond("2").lines)
+  page = play(edit game, "2")
   expect page.contains("horse trough") and page.contains("=== FOUND OUT ===")
 }
 
