@@ -101,8 +101,8 @@ fn play_blindly(seed: Int) -> Int {
   game.race.hare.doubts.size
 }
 
-// One guess in each race may be forced, and an unsent slip can clash with an invention of the
-// twin's, so even this player isn't sure to win.
+// A guess may be forced on lap 5, and another on lap 7. An unsent slip can also clash with an
+// invention of the twin's, so even this player isn't sure to win.
 test "a player who follows the rules and the remarks nearly always wins, and often with no doubt" {
   doubts = List.filled_by(200, seed => play_attentively(seed))
   expect doubts.count(count => count < 3) >= 195

@@ -102,8 +102,8 @@ pub fn facts_to_send(race: Race) -> List<Answer> {
     + answers.filter(answer => answer.is_excuse())
 }
 
-// The doubts that should stand after these exchanges, going by the ticket's words. It doesn't ask
-// the hare what he has dropped.
+// The doubts that should stand after these exchanges: all that he raised, except those on a subject
+// that has since had the same excuse twice. It doesn't ask the hare what he has dropped.
 pub fn standing_after(exchanges: [Exchange]) -> List<Doubt> {
   var standing = List<Doubt>()
   for at, exchange in exchanges {

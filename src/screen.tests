@@ -244,8 +244,8 @@ fn story_line(fact: Answer) -> Text {
   "About {fact.topic.subject()}: {fact.line()}"
 }
 
-// What the summary of this story should say, going by the ticket's words. It doesn't ask the hare
-// what he has accepted.
+// What the summary of this story should say, by the rules in NOTES.md. It doesn't ask the hare what
+// he has accepted.
 fn summary_of(story: Str, race: Race) -> Text {
   given = race.exchanges.map(exchange => exchange.said.answer)
   told = given.filter(answer => story.contains(answer.line()))

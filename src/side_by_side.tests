@@ -21,6 +21,29 @@ fn played(seed: Int, turns: Int, style: Style, is_careful: Bool) -> Race {
   race
 }
 
+// A row is 38 columns for the player, then " |", and then the rest for Bramble. These don't come
+// from column_width and divider, so that a slip in those shows.
+const top_ends_at = 38
+const bottom_starts_at = 40
+
+// One end's side of each row.
+fn column_of(rows: [Text], end: End) -> List<Text> {
+  rows.map(row => if end == :top { "{row[..top_ends_at]}" } else { "{row[bottom_starts_at..]}" })
+}
+
+// The two cells of each topic in the record.
+fn cells_of(page: Page) -> List<(Text, Text)> {
+  page.lines
+    .split_where(line => line.starts_with("---"))[1..]
+    .map(rows => (flowing(column_of(rows, :top)), flowing(column_of(rows, :bottom))))
+}
+
+fn record_of(race: Race) -> Page {
+  var page = Page.new()
+  show(race, edit page)
+  page
+}
+
 // Expects the column to hold all that was said at that end, in the order that it was said.
 fn expect_conversation(column: [Text], race: Race, end: End) {
   conversation = flowing(column)
@@ -40,18 +63,13 @@ fn expect_conversation(column: [Text], race: Race, end: End) {
 
 test "each column has one whole conversation, however far the race got" (seed: Int, style: Style) {
   race = played(seed, each(2, 5, 24), style, is_careful: each(true, false))
-  var page = Page.new()
-  show(race, edit page)
-
-  rows = page.lines[2..].filter(line => not line.starts_with("---"))
-  expect rows.all(row => row.size <= 79 and row[38..40] == " |")
-  expect_conversation(rows.map(row => "{row[..38]}"), race, :top)
-  expect_conversation(rows.map(row => "{row[40..]}"), race, :bottom)
+  rows = record_of(race).lines[2..].filter(line => not line.starts_with("---"))
+  expect rows.all(row => row.size <= 79 and row[top_ends_at..bottom_starts_at] == " |")
+  for end in End.all { expect_conversation(column_of(rows, end), race, end) }
 }
 
 test "the two answers to a question face each other" {
-  var page = Page.new()
-  show(played(7, 4, :gloomy, is_careful: true), edit page)
+  page = record_of(played(7, 4, :gloomy, is_careful: true))
   expect page.lines.has("YOU, AT THE TOP                        | BRAMBLE, AT THE BOTTOM")
   expect page.lines.has("YOU:  A lawnmower.                     | HER:  A lawnmower.")
 }
@@ -108,10 +126,9 @@ test "the record has each topic once, with the true lap and reason, wherever the
       for topic in on_lap.filter(topic => topic is :chat(_)) + on_lap { topics.push_unique(topic) }
     }
 
-    blocks = game.respond("quit").lines.split_where(line => line.starts_with("---"))[1..]
-    expect blocks.map(rows => flowing(rows.map(row => "{row[..38]}")))
-      == topics.map(topic => expected_cell(game.race, topic, :top))
-    expect blocks.map(rows => flowing(rows.map(row => "{row[40..]}")))
+    cells = cells_of(game.respond("quit"))
+    expect cells.map(pair => pair.0) == topics.map(topic => expected_cell(game.race, topic, :top))
+    expect cells.map(pair => pair.1)
       == topics.map(topic => expected_cell(game.race, topic, :bottom))
   }
 }
@@ -153,7 +170,7 @@ fn said_to_player(step: Step) -> List<Text> {
 fn speeches_in_players_column(step: Step) -> List<Text> {
   var game = copy step.game
   rows = game.respond("quit").lines.filter(line => line.contains(" |"))
-  hares_speeches(rows.map(row => "{row[..38]}"))
+  hares_speeches(column_of(rows, :top))
 }
 
 test "wherever the player stops, their column has just what the hare had said to them on screen" {
@@ -178,23 +195,14 @@ test "wherever a player who bluffs stops, their column has just what the hare ha
   }
 }
 
-// The two cells of each row of the record.
-fn cells(race: Race) -> List<(Text, Text)> {
-  var page = Page.new()
-  show(race, edit page)
-  page.lines
-    .split_where(line => line.starts_with("---"))[1..]
-    .map(rows => (flowing(rows.map(row => "{row[..38]}")), flowing(rows.map(row => "{row[40..]}"))))
-}
-
 // The player bluffs about marriage at the first question of lap 3.
 const bluff = "{marriage_doubt}, bluff, 1"
 
 const my_excuse = "(Lap 3) (You bluff about marriage.) YOU: She married me. I never married her back. HARE: Has anybody told her?"
 
 test "the excuses face each other after the lap's inventions, and the dropped doubt stays put" {
-  race = game_after(7, "{bluff}, 1, 2, 1, 1, 1, none").race
-  [_, _, _, last_night, _, _, _, first_word, excuses, motto, _] = cells(race) else panic("11 rows")
+  cells = cells_of(record_of(game_after(7, "{bluff}, 1, 2, 1, 1, 1, none").race))
+  [_, _, _, last_night, _, _, _, first_word, excuses, motto, _] = cells else panic("11 rows")
   expect last_night.1.ends_with("So you have a wife, and you have never married?")
   expect first_word.0.contains("your first word?") and motto.1.contains("your family motto?")
   expect excuses.0 == my_excuse
@@ -211,5 +219,5 @@ test "the excuses face each other after the lap's inventions, and the dropped do
 test "an excuse is the last row if the player stops on its lap, even after a waiting question" {
   var game = game_after(7, bluff)
   for line in ["1", "2", "1", "1", "1"][..each(0..=5)] { _ = game.respond(line) }
-  expect cells(game.race).last() == (my_excuse, "(Never asked.)")
+  expect cells_of(record_of(game.race)).last() == (my_excuse, "(Never asked.)")
 }

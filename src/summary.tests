@@ -45,6 +45,7 @@ test "her answers count, and one that both gave counts once, even while excuses 
   expect summary_after(7, start + each("", ", bluff")) == as_at_start
 }
 
+// Both lines wrap, and go on with a deeper indent so that they don't look like another matter.
 test "a matter is explained once he has accepted the excuse, and not before" {
   at_burrow = "{start}, bluff, 1, 1, 2, 1, 2, 1"
   expect summary_after(7, at_burrow) == with_marriage([
@@ -70,9 +71,13 @@ test "an excuse for a question doesn't explain a matter" {
   ]
 }
 
+// With seed 7 she has let two things slip by lap 3, and with seed 2 she has let nothing slip.
+test "her unlisted answers don't count, and from lap 3 the story warns of them whatever she said" {
+  expect summary_after(each(7, 2), "3, 3, 3, 1 3") == ["You've let nothing slip.", warning]
+}
+
 // On lap 2 she says that she has never married, and then that she can't read.
-test "an answer of hers counts only once it has been sent, quoted or given by the player" {
-  expect summary_after(7, "3, 3, 3, 1 3") == ["You've let nothing slip.", warning]
+test "an answer of hers counts once it has been sent, quoted or given by the player" {
   expect summary_after(7, "3, 3, 3, 1")[1..] == ["  You can't read (your book).", warning]
   expect summary_after(7, "3, 3, 3, 1 3, {each(1, 2)}")[1..]
     == ["  You have never married (last night).", warning]
@@ -81,11 +86,6 @@ test "an answer of hers counts only once it has been sent, quoted or given by th
 test "her side comes first if she took it first, though the story lists the player's first" {
   expect summary_after(7, "3, 3, 3, 1 3, 2, 2, 1, 2")[2..]
     == ["  You have never married (last night), and you have a wife (your breakfast).", warning]
-}
-
-// With seed 7 she has let two things slip by lap 3, and with seed 2 she has let nothing slip.
-test "from lap 3 the story warns of her unlisted answers, whatever she said in them" {
-  expect summary_after(each(7, 2), "3, 3, 3, 1 3") == ["You've let nothing slip.", warning]
 }
 
 test "the warning is there even when she has sent back both of her inventions" {
@@ -108,17 +108,6 @@ test "the summary leaves out a slip that he has only hinted at, though it can lo
   var game = game_after(-15136, lines)
   page = play(edit game, "2")
   expect page.contains("horse trough") and page.contains("=== FOUND OUT ===")
-}
-
-test "a line that wraps goes on with a deeper indent, so that it doesn't look like another matter" {
-  expect summary_after(7, "{start}, bluff, 1, 1, 2, 1, 2, 1, 2, 2, 1, 1, 1, 2") == [
-    "What you've let slip:",
-    "  You can't read (your book).",
-    "  You have a wife (your spines, your breakfast and the prize money), and you",
-    "    have never married (last night). That's been explained.",
-    "  You have siblings (your coach).",
-    warning,
-  ]
 }
 
 test "a matter's first line may fill all 79 columns" {
