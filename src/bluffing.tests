@@ -2,7 +2,7 @@
 import ./excuses
 import ./game { Game }
 import ./playthrough { flowing }
-import ./scripted { game_after, marriage_doubt, play }
+import ./scripted { flawless_to_lap_9, game_after, marriage_doubt, play }
 import ./talk { Issue, Style }
 
 const reminder = "You can type bluff to explain away his latest doubt."
@@ -49,6 +49,18 @@ test "a slip or a command brings the excuses again, and none leaves the race as 
   expect_refusal(game, "You have already made an excuse on this lap.")
 }
 
+test "a slip at the excuses is answered, and backing out brings the hint and the reminder again" {
+  var game = game_after(7, "{marriage_doubt}, bluff")
+  page = play(edit game, "4")
+  expect page.starts_with("You haven't said anything yet. Type 1, 2 or 3, or none, or help.")
+  expect page.ends_with(excuse_menu(:matter(:marriage)))
+
+  page_after = play(edit game, "none")
+  expect page_after.starts_with("You think better of it. HARE: I keep thinking about last night.")
+  expect page_after.contains("Where were you at midnight last night? 1 grand")
+  expect page_after.ends_with("{reminder} What did Bramble say? (1, 2 or 3)")
+}
+
 test "a player who quits at the excuses has said nothing" {
   var bluffer = game_after(7, "{marriage_doubt}, bluff"), quitter = game_after(7, marriage_doubt)
   expect play(edit bluffer, "quit") == play(edit quitter, "quit") and bluffer.is_over
@@ -69,6 +81,18 @@ test "bluff is refused on lap 9" {
     game_after(7, "{marriage_doubt}, 1, 2, 1, 1, 1, none, 2, 1, 1, 2, 1, 1 3, 3, 2, 2, 2, 3, 3")
   expect game.race.lap == 9 and game.race.hare.standing().size == 1
   expect_refusal(game, "This is the last lap")
+}
+
+test "at a burrow after a failed bluff, the failure is the reason that's given" {
+  game = game_after(7, "{marriage_doubt}, bluff, 2, 1, 2, 1, 1, 1, none, 2, 1, 1, 2, 1")
+  expect game.race.lap == 5 and game.race.turn() is :burrow
+  expect_refusal(game, "One bluff has failed, and he won't listen to another.")
+}
+
+test "on lap 9 with no doubt, the lap is the reason that's given" {
+  game = game_after(7, flawless_to_lap_9)
+  expect game.race.lap == 9 and game.race.hare.doubts.is_empty()
+  expect_refusal(game, "This is the last lap, so Bramble couldn't back you up.")
 }
 
 test "the excuse is number 4 at the burrow, and takes room like any other fact" {

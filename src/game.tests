@@ -1,6 +1,6 @@
 import ./dialogue
 import ./playthrough { flowing }
-import ./scripted { game_after, play }
+import ./scripted { flawless_to_lap_9, game_after, play }
 
 test "the limit that's stated is the one that's kept" {
   limit: Limit = each(1, 2)
@@ -28,6 +28,16 @@ test "q, the key below 1, doesn't end the race" { expect not game_after(7, "1, q
 
 test "0, which isn't on the burrow's list, doesn't use up the message" {
   expect game_after(7, "1, 2, 3, 0").race.turn() is :burrow
+}
+
+test "a repeated number brings the burrow again, and facts go in the order that they're typed" {
+  var game = game_after(7, "3, 3")
+  burrow = play(edit game, "3").cut_text("He admires").1 else panic("he leaves smug")
+  expect burrow.starts_with(" his own calves and bounds off towards Bramble. He is SMUG. You put")
+  expect play(edit game, "1 1")
+    == "Nothing was sent. Type numbers from the list, each just once, or none, or help. "
+      + "He admires{burrow}"
+  expect play(edit game, "3 1").starts_with("You send word of your friend and your coach.")
 }
 
 test "a single key changes the game only if it's a number on the menu" {
@@ -151,6 +161,65 @@ test "with no doubt and no reply, the story has just the player's answers" {
     "  not sent  About your spines: Eleven. The rest are painted on.",
     "  sent      About your friend: A conker. He's gone very quiet since the autumn.",
   ]
+}
+
+// Every line that's printed on the way to lap 9 with no doubt.
+fn flawless_pages() -> List<Text> {
+  var game = Game.new(7, 2)
+  var lines = copy game.opening().lines
+  for typed in flawless_to_lap_9.split_text(", ") { lines += game.respond(typed).lines }
+  lines
+}
+
+test "he arrives in a worse state each time" {
+  beginnings = [
+    "The hare tears up the field",
+    "The hare skids in",
+    "The hare arrives with one ear inside out",
+    "The hare arrives at a walk",
+    "The hare arrives mostly by chin",
+  ]
+  laps = flawless_pages().split_where(line => line.starts_with("=== LAP"))[1..]
+  expect laps.size == beginnings.size
+  for at, lap in laps { expect lap[2].starts_with(beginnings[at]) }
+}
+
+test "he takes his ten ways of agreeing in turn, counting those at her end, and starts again" {
+  lines = flawless_pages()
+  var reactions = List<Text>()
+  for at, line in lines {
+    if not line.starts_with("What did Bramble say?") { continue }
+    if lines[at..].first_where(next => next.starts_with("HARE: ")) is some(reaction) {
+      reactions.push(reaction)
+    }
+  }
+
+  expect reactions == [
+    "HARE: It's no better the second time.",
+    "HARE: Same answer. Same nose. Same awful little smile.",
+    "HARE: So you said. And you aren't even damp.",
+    "HARE: Nobody would make that up twice.",
+    "HARE: Yes, that's what you said. I had hoped I'd dreamt it.",
+    "HARE: It's no better the second time.",
+  ]
+}
+
+test "a race with no doubt ends with a godfather, and then any line brings the record" {
+  var game = game_after(7, "{flawless_to_lap_9}, 1")
+  expect game.respond("2").lines.last_items(7) == [
+    "=== YOU WIN ===",
+    "",
+    "The hare lies down in a furrow and hands up the gold coin. \"I have never felt",
+    "that I knew anyone so well,\" he whispers. He hasn't one doubt, and asks you to",
+    "be godfather to his leverets. You take it in turns.",
+    "",
+    "Press Enter to see both conversations side by side.",
+  ]
+
+  var other = copy game
+  record = game.respond(each("story", "help", "bluff"))
+  expect record.lines[1] == "=== WHAT YOU BOTH SAID ===" and game.is_over
+  expect record == other.respond("")
 }
 
 table Typed | line: Str {

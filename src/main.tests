@@ -2,6 +2,7 @@
 import unix { SignalKind }
 import server/scenarios { becomes_true, run_command, start_command }
 import ./playthrough
+import ./scripted { flawless_to_lap_9 }
 
 fn with_game(scene: fn()) { scenarios.run(main, autostart: false, scene) }
 
@@ -133,6 +134,26 @@ test "a whole game is printed with no line left out, down to the end of the reco
   with_game(() => {
     expect run_command(options, input: input).stdout
       == pages.flat_map(page => page.lines).join("\n") + "\n\nTo run this race again: {options}\n"
+  })
+}
+
+test "a race that's won exits with 0, whatever line brings the record" with scenarios {
+  won = "{flawless_to_lap_9}, 1, 2".replace(", ", "\n")
+  line = each("story", "help", "bluff")
+  with_game(() => {
+    run = run_command("--seed 7", input: "{won}\n{line}\n")
+    expect run.exit_code == 0 and run.stdout.contains("=== YOU WIN ===")
+    expect run.stdout.contains("=== WHAT YOU BOTH SAID ===")
+    expect run == run_command("--seed 7", input: "{won}\n\n")
+  })
+}
+
+test "--help names the options, and starts no race" with scenarios {
+  with_game(() => {
+    run = run_command("--help")
+    expect run.exit_code == 0 and run.stdout.starts_with("usage: hedgehog [options]")
+    expect run.stdout.contains("--seed N") and run.stdout.contains("--limit N")
+    expect not run.stdout.contains("BOTH OF US ARE HEDGEHOG")
   })
 }
 

@@ -20,3 +20,7 @@ pub fn game_after(seed: Int, lines: Str, limit: Limit = 2) -> Game {
 // With seed 7, this reaches lap 3 with one doubt, about marriage. He'll leave that lap cross, for
 // which her habit is grand.
 pub const marriage_doubt = "2, 2, 1, 1 3"
+
+// With seed 7, this reaches lap 9 with no doubt.
+pub const flawless_to_lap_9 =
+  "2, 2, 2, 3 2, 2, 2, 3, 1, 3, 3 2, 2, 1, 3, 1, 3, 3 2, 3, 2, 2, 2, 3, 3 2"

@@ -24,6 +24,14 @@ expect_text "    have never married (last night). That's been explained."
 expect_text 'YOU:  A lawnmower.'
 test "$(grep -c 'The hare waits' out)" = 2
 
+# Input that can't be read stops the game at its first question, with an error and no record.
+status=0
+"$PROGRAM" --seed 7 < . > out 2> errors || status=$?
+test "$status" = 1
+test "$(tail -n 1 out)" = 'Invent something. (1, 2 or 3)'
+test "$(grep -c 'WHAT YOU BOTH SAID' out)" = 0
+grep -q '^hedgehog: ' errors
+
 # The seed is shown while the game still waits for its first answer, even through a pipe.
 mkfifo typed printed
 "$PROGRAM" < typed > printed &
