@@ -1,7 +1,8 @@
 // Turns each line that the player types into a move in the race, and the lines to print.
 import ./burrow { Limit, Message, TooManyFacts }
+import ./page { Page }
 import ./race { Race }
-import ./screen { Page }
+import ./screen
 import ./side_by_side
 import ./talk { Answer }
 import ./typing
@@ -38,8 +39,8 @@ pub fn Game.opening(self) -> Page {
   var page = Page.new()
   page.add("BOTH OF US ARE HEDGEHOG")
   page.add(@how_to_repeat())
-  page.rules(@race)
-  page.arrival(@race)
+  screen.rules(edit page, @race)
+  screen.arrival(edit page, @race)
   @prompt(edit page)
   page
 }
@@ -50,12 +51,12 @@ pub fn Game.respond(edit self, typed: Str) -> Page {
 
   // Apart from what he shouts, the page is given just what went through the burrow, so it has no
   // more facts than the limit.
-  claim Page.twins_lap.calls.size <= 1
-  claim before Page.twins_lap(_, sent, reply, _) {
+  claim screen.twins_lap.calls.size <= 1
+  claim before screen.twins_lap(_, sent, reply, _) {
     last Race.send(_, facts) returned carried and sent == facts and reply == carried
   }
 
-  claim before Page.twins_lap(_, sent, reply, _) {
+  claim before screen.twins_lap(_, sent, reply, _) {
     sent.size + reply.size <= old @race.burrow.limit
   }
 
@@ -119,8 +120,8 @@ pub fn Game.respond(edit self, typed: Str) -> Page {
 
   match typed.trim().lower_ascii() {
     "quit" => return @finish()
-    "story" => page.story(@race)
-    "help" | "?" => page.rules(@race)
+    "story" => screen.story(edit page, @race)
+    "help" | "?" => screen.rules(edit page, @race)
     "bluff" => @offer_excuses(edit page)
     line if @is_choosing_excuse => @choose_excuse(line, edit page)
     line => if @race.turn() is :burrow { @send(line, edit page) } else { @answer(line, edit page) }
@@ -153,12 +154,12 @@ fn Game.answer(edit self, line: Str, edit page: Page) {
   }
 
   exchange = @race.answer(style)
-  page.answered(@race, exchange)
+  screen.answered(edit page, @race, exchange)
 }
 
 fn Game.offer_excuses(edit self, edit page: Page) {
   if @race.bluff_refusal() is some(refusal) {
-    page.refusal(refusal)
+    screen.refusal(edit page, refusal)
   } else {
     @is_choosing_excuse = true
   }
@@ -170,7 +171,7 @@ fn Game.choose_excuse(edit self, line: Str, edit page: Page) {
   if typing.parse_style(line) is some(style) {
     @is_choosing_excuse = false
     exchange = @race.bluff(style)
-    page.answered(@race, exchange)
+    screen.answered(edit page, @race, exchange)
   } else if line == "none" {
     @is_choosing_excuse = false
     page.paragraph("You think better of it.")
@@ -193,17 +194,17 @@ fn Game.send(edit self, line: Str, edit page: Page) {
     return
   }
 
-  page.twins_lap(facts, reply, @race.shouts_on(her_lap))
-  if @race.turn() is not :over(_) { page.arrival(@race) }
+  screen.twins_lap(edit page, facts, reply, @race.shouts_on(her_lap))
+  if @race.turn() is not :over(_) { screen.arrival(edit page, @race) }
 }
 
 fn Game.prompt(self, edit page: Page) {
   match @race.turn() {
-    :question(_) if @is_choosing_excuse => page.excuses(@race.latest_doubt())
-    :question(question) => page.question(@race, question)
-    :burrow => page.burrow(@race)
+    :question(_) if @is_choosing_excuse => screen.excuses(edit page, @race.latest_doubt())
+    :question(question) => screen.question(edit page, @race, question)
+    :burrow => screen.burrow(edit page, @race)
     :over(ending) => {
-      page.ending(ending, @race.hare.standing().size)
+      screen.ending(edit page, ending, @race.hare.standing().size)
       page.paragraph("Press Enter to see both conversations side by side.")
     }
   }

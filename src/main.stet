@@ -2,7 +2,7 @@ import cli
 import io
 import ./burrow { Limit }
 import ./game { Game }
-import ./screen { Page }
+import ./page { Page }
 
 // You and your twin pose as one hedgehog, and try to keep your small talk straight.
 data Options {

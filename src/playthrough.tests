@@ -6,7 +6,7 @@ import ./game { Game }
 import ./hare { Doubt }
 import ./itinerary { Question }
 import ./race { Exchange, Race }
-import ./screen { Page }
+import ./page { Page }
 import ./talk { Answer, Issue, Matter, SmallTalk, Stance, Style, Topic, conflict }
 import ./twin { Reason }
 

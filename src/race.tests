@@ -2,7 +2,8 @@ import codec
 import sha256
 import ./burrow { TooManyFacts }
 import ./playthrough { Step, first_bluffer, issue_of, sample, sample_count, standing_after }
-import ./screen { Page }
+import ./page { Page }
+import ./screen
 import ./scripted { game_after, marriage_doubt }
 import ./talk { Issue, conflict }
 
@@ -298,7 +299,7 @@ fn has_told_the_same(a: Race, b: Race) -> Bool {
 
 fn story_of(race: Race) -> List<Text> {
   var page = Page.new()
-  page.story(race)
+  screen.story(edit page, race)
   page.lines
 }
 

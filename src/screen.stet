@@ -1,58 +1,22 @@
 // What the player is shown during the race.
-import unicode/wrapping
 import ./dialogue
 import ./hare { Doubt, doubts_to_be_sure, has_matching_excuses }
 import ./itinerary { Question }
+import ./page { Page }
 import ./race { Ending, Exchange, Race, Refusal, Shout }
 import ./talk { Answer, Matter, Stance, Style, Topic }
 import ./twin { Habit, Mood }
 
-pub const width = 79
+fn hare_says(edit page: Page, text: Str) { page.labeled("HARE: ", text) }
 
-// Whole lines, none wider than `width`.
-pub type Page { pub readonly lines: List<Text> = [] }
+fn menu_item(edit page: Page, number: Int, answer: Answer) {
+  page.labeled("  {number} {answer.style.name.pad_end(6)}  ", answer.line())
+}
 
-pub fn Page.new() -> Page { Page {} }
-
-// Wraps text to `columns`, with the label before the first line and an indent before the others.
-pub fn hanging(label: Str, text: Str, columns: Int) -> List<Text> {
-  var lines = List<Text>()
-  for row in wrapping.at_spaces(text, F64(columns - label.size), word => F64(word.size)) {
-    lines.push(if lines.is_empty() { label + row } else { " ".repeat(label.size) + row })
+fn menu(edit page: Page, topic: Topic) {
+  for style in Style.all {
+    menu_item(edit page, Int(style) + 1, Answer { topic, style })
   }
-
-  lines
-}
-
-pub fn Page.labeled(edit self, label: Str, text: Str) { @lines.append(hanging(label, text, width)) }
-
-pub fn Page.add(edit self, text: Str) { @labeled("", text) }
-
-// Adds an item of a list. Its first line is indented by two spaces, and any others by four.
-fn Page.list_item(edit self, text: Str) {
-  lines = hanging("  ", text, width)
-  @lines.push(lines[0])
-  if lines.size > 1 {
-    @labeled("    ", lines[1..].map(line => line.trim()).join(" "))
-  }
-}
-
-pub fn Page.add_verbatim(edit self, line: Str) { @lines.push(line) }
-
-// Adds text after a blank line.
-pub fn Page.paragraph(edit self, text: Str) {
-  @lines.push("")
-  @add(text)
-}
-
-fn Page.hare_says(edit self, text: Str) { @labeled("HARE: ", text) }
-
-fn Page.menu_item(edit self, number: Int, answer: Answer) {
-  @labeled("  {number} {answer.style.name.pad_end(6)}  ", answer.line())
-}
-
-fn Page.menu(edit self, topic: Topic) {
-  for style in Style.all { @menu_item(Int(style) + 1, Answer { topic, style }) }
 }
 
 fn facts(count: Int) -> Text { count.with_noun("fact", "facts") }
@@ -73,40 +37,40 @@ fn habit_in_brief(habit: Habit) -> Text {
   Mood.all.map(mood => "{habit.style_for(mood).name} if he's {mood.name}").join(", ")
 }
 
-pub fn Page.rules(edit self, race: Race) {
-  @paragraph(
+pub fn rules(edit page: Page, race: Race) {
+  page.paragraph(
     "The hare laughed at your legs, so you have bet him a gold coin on a race of "
       + "{race.laps.size} laps. You won't be running. You stand at the top of the field, your twin "
       + "Bramble stands at the bottom, and he thinks that you're one very fast hedgehog. The flaw "
       + "in the plan is that he likes to chat."
   )
-  @lines.push("")
-  @labeled(
+  page.blank_line()
+  page.labeled(
     "THE HARE    ",
     "He asks new questions at each end, and repeats them at the other. He doubts you if a question "
       + "gets two different answers, or if two answers can't both be true, so mind what you let "
       + "slip. At {doubts_to_be_sure} doubts, the game is up.",
   )
-  @labeled(
+  page.labeled(
     "HIS MOODS   ",
     "He's always smug, weary or cross. He checks your answers with Bramble in the mood he left you "
       + "in. Then his mood changes before each new question that he asks her. When he tells you a "
       + "mood that he wasn't in, it's never the one that he had just changed from.",
   )
-  @labeled(
+  page.labeled(
     "BRAMBLE     ",
     "She gives any answer that she has heard or been sent. Otherwise she invents one, in a style "
       + "that depends on his mood. Today it's {habit_in_brief(race.twin.habit)}. "
       + "{explanation(race.twin.habit)} If that would contradict something she knows, she tries "
       + "the next style on the menu, going round to the top.",
   )
-  @labeled(
+  page.labeled(
     "THE BURROW  ",
     "Each time he leaves you, you may send her up to {facts(race.burrow.limit)}. You needn't send "
       + "what she'd say anyway. She uses any room that you leave to send her own inventions back, "
       + "latest first. The rest you must work out from his remarks.",
   )
-  @labeled(
+  page.labeled(
     "BLUFFING    ",
     "Once a lap, except on the last, you may type bluff at a question to make an excuse for his "
       + "latest doubt. You can send it like any fact. He checks your inventions with Bramble first, "
@@ -115,7 +79,7 @@ pub fn Page.rules(edit self, race: Race) {
       + "has another, and you can't bluff again. A doubt over two answers to one question is about "
       + "that question alone, so an excuse for reading won't clear a doubt about your book.",
   )
-  @paragraph("At any time you can type story, to see your story so far, or help or quit.")
+  page.paragraph("At any time you can type story, to see your story so far, or help or quit.")
 }
 
 // How he reaches the player, for each of the player's laps in turn.
@@ -127,36 +91,39 @@ const arrivals: List<Text> = [
   "The hare arrives mostly by chin. \"Don't,\" he says. \"Already here,\" you say.",
 ]
 
-pub fn Page.arrival(edit self, race: Race) {
+pub fn arrival(edit page: Page, race: Race) {
   doubts = "Doubts: {race.hare.standing().size} of {doubts_to_be_sure}"
-  @paragraph("=== LAP {race.lap} OF {race.laps.size} === {doubts} ===")
-  @add("Bramble goes {habit_in_brief(race.twin.habit)}.")
-  @paragraph(arrivals[race.lap / 2])
+  page.paragraph("=== LAP {race.lap} OF {race.laps.size} === {doubts} ===")
+  page.add("Bramble goes {habit_in_brief(race.twin.habit)}.")
+  page.paragraph(arrivals[race.lap / 2])
 }
 
-pub fn Page.question(edit self, race: Race, question: Question) {
-  @lines.push("")
+pub fn question(edit page: Page, race: Race, question: Question) {
+  page.blank_line()
   if dialogue.remark(race, question) is some(remark) {
-    @hare_says(remark)
+    hare_says(edit page, remark)
   } else if question.is_check {
-    @add("He gives nothing away about this one.")
+    page.add("He gives nothing away about this one.")
   }
 
-  @hare_says(dialogue.asking(question))
-  @menu(question.topic)
-  if race.bluff_refusal() is none { @add("You can type bluff to explain away his latest doubt.") }
+  hare_says(edit page, dialogue.asking(question))
+  menu(edit page, question.topic)
+  if race.bluff_refusal() is none {
+    page.add("You can type bluff to explain away his latest doubt.")
+  }
+
   task = if question.is_check { "What did Bramble say?" } else { "Invent something." }
-  @add("{task} (1, 2 or 3)")
+  page.add("{task} (1, 2 or 3)")
 }
 
-pub fn Page.excuses(edit self, doubt: Doubt) {
-  @paragraph(
+pub fn excuses(edit page: Page, doubt: Doubt) {
+  page.paragraph(
     "You think fast. His doubt is about {doubt.issue.subject()}, and this is what he heard."
   )
-  for said in [doubt.earlier, doubt.later] { @labeled("  ", dialogue.quotation(said)) }
-  @add("You could say:")
-  @menu(:excuse(doubt.issue))
-  @add("Which excuse? (1, 2 or 3, or none)")
+  for said in [doubt.earlier, doubt.later] { page.labeled("  ", dialogue.quotation(said)) }
+  page.add("You could say:")
+  menu(edit page, :excuse(doubt.issue))
+  page.add("Which excuse? (1, 2 or 3, or none)")
 }
 
 table why_not(refusal: Refusal) -> Str {
@@ -167,16 +134,16 @@ table why_not(refusal: Refusal) -> Str {
   :no_doubt        => "He has no doubt to explain away."
 }
 
-pub fn Page.refusal(edit self, refusal: Refusal) {
-  @paragraph("You can't bluff. {why_not(refusal)}")
+pub fn refusal(edit page: Page, refusal: Refusal) {
+  page.paragraph("You can't bluff. {why_not(refusal)}")
 }
 
-pub fn Page.answered(edit self, race: Race, exchange: Exchange) {
-  @lines.push("")
-  @labeled("YOU:  ", exchange.said.answer.line())
-  @hare_says(dialogue.reaction(race, exchange))
-  if exchange.doubt is not none { @add("That's a doubt.") }
-  if exchange.question.is_dull { @add("He yawns. He won't be asking that one again.") }
+pub fn answered(edit page: Page, race: Race, exchange: Exchange) {
+  page.blank_line()
+  page.labeled("YOU:  ", exchange.said.answer.line())
+  hare_says(edit page, dialogue.reaction(race, exchange))
+  if exchange.doubt is not none { page.add("That's a doubt.") }
+  if exchange.question.is_dull { page.add("He yawns. He won't be asking that one again.") }
 }
 
 table departure(mood: Mood) -> Str {
@@ -185,31 +152,31 @@ table departure(mood: Mood) -> Str {
   :cross => "He kicks a turnip and storms off towards Bramble. He is CROSS."
 }
 
-pub fn Page.burrow(edit self, race: Race) {
-  @paragraph(departure(race.parting_mood(race.lap)))
-  @paragraph("You put your nose in the burrow. It carries {facts(race.burrow.limit)}.")
-  for at, fact in race.sendable() { @menu_item(at + 1, fact) }
-  @add("Send which? (numbers with spaces between, or none)")
+pub fn burrow(edit page: Page, race: Race) {
+  page.paragraph(departure(race.parting_mood(race.lap)))
+  page.paragraph("You put your nose in the burrow. It carries {facts(race.burrow.limit)}.")
+  for at, fact in race.sendable() { menu_item(edit page, at + 1, fact) }
+  page.add("Send which? (numbers with spaces between, or none)")
 }
 
 // What the player learns of the twin's lap: her reply, and the doubts that he raises or drops.
-pub fn Page.twins_lap(edit self, sent: [Answer], reply: [Answer], shouts: [Shout]) {
+pub fn twins_lap(edit page: Page, sent: [Answer], reply: [Answer], shouts: [Shout]) {
   subjects = in_a_list(sent.map(fact => fact.topic.subject()))
-  @paragraph(if sent.is_empty() { "You send nothing." } else { "You send word of {subjects}." })
-  @add("Far away, a small voice says \"Already here,\" and there's some murmuring.")
+  page.paragraph(if sent.is_empty() { "You send nothing." } else { "You send word of {subjects}." })
+  page.add("Far away, a small voice says \"Already here,\" and there's some murmuring.")
   for fact in reply {
-    @labeled("BURROW: ", "He asked \"{fact.topic.question()}\" I said \"{fact.line()}\"")
+    page.labeled("BURROW: ", "He asked \"{fact.topic.question()}\" I said \"{fact.line()}\"")
   }
 
   for shout in shouts {
-    @paragraph("The hare's voice carries up the field.")
+    page.paragraph("The hare's voice carries up the field.")
     match shout {
       :doubt(doubt) => {
-        @hare_says(dialogue.accusation(doubt))
-        @add("That's a doubt.")
-        if doubt.is_over_excuses() { @add("Your bluff has failed.") }
+        hare_says(edit page, dialogue.accusation(doubt))
+        page.add("That's a doubt.")
+        if doubt.is_over_excuses() { page.add("Your bluff has failed.") }
       }
-      :retraction(retraction) => @hare_says(dialogue.apology(retraction))
+      :retraction(retraction) => hare_says(edit page, dialogue.apology(retraction))
     }
   }
 }
@@ -225,28 +192,28 @@ spec fn reached_player(race: Race, fact: Answer) -> Bool {
 
 // Reminds the player of their own answers, then her replies, then what the hare has quoted, and
 // sums up what those answers let slip.
-pub fn Page.story(edit self, race: Race) {
+pub fn story(edit page: Page, race: Race) {
   // It gives nothing away, and it leaves nothing out.
-  claim before Page.story_item(_, _, fact) { reached_player(race, fact) }
+  claim before story_item(_, _, fact) { reached_player(race, fact) }
   claim every fact: Answer {
-    if reached_player(race, fact) { Page.story_item(fact: fact) called }
+    if reached_player(race, fact) { story_item(fact: fact) called }
   }
 
   // The summary is of just those answers.
-  claim before Page.summary(_, summed_up, listed) {
+  claim before summary(_, summed_up, listed) {
     identical(summed_up, race)
       and every fact: Answer { listed.has(fact) == reached_player(race, fact) }
   }
 
   // It never passes for the whole truth while an answer is missing from it.
   claim if race.exchanges.any(exchange => not reached_player(race, exchange.said.answer)) {
-    @lines.last() == "Bramble may have let something slip in an answer that isn't listed here."
+    page.lines.last() == "Bramble may have let something slip in an answer that isn't listed here."
   }
 
-  @paragraph("Your story so far:")
+  page.paragraph("Your story so far:")
   own = race.exchanges.filter(exchange => exchange.said.end == :top)
   for at, exchange in own {
-    invariant every done in own[..at] { Page.story_item(fact: done.said.answer) called }
+    invariant every done in own[..at] { story_item(fact: done.said.answer) called }
 
     fact = exchange.said.answer
     was_sent = race.burrow.carried(:to_twin).has(fact)
@@ -258,44 +225,44 @@ pub fn Page.story(edit self, race: Race) {
       "not sent"
     }
 
-    @story_item(label, fact)
+    story_item(edit page, label, fact)
   }
 
   var listed = own.map(exchange => exchange.said.answer)
-  @new_story_items("from her", race.burrow.carried(:from_twin), edit listed)
+  new_story_items(edit page, "from her", race.burrow.carried(:from_twin), edit listed)
   quoted = race.hare.doubts.flat_map(doubt => [doubt.earlier.answer, doubt.later.answer])
-  @new_story_items("quoted", quoted, edit listed)
-  @summary(race, listed)
+  new_story_items(edit page, "quoted", quoted, edit listed)
+  summary(edit page, race, listed)
 
   // This goes by the lap alone, or it would tell the player something of what she said.
   if race.lap > 1 {
-    @lines.push("Bramble may have let something slip in an answer that isn't listed here.")
+    page.add_verbatim("Bramble may have let something slip in an answer that isn't listed here.")
   }
 }
 
 // Lists those of the facts that aren't listed yet.
-fn Page.new_story_items(edit self, label: Str, facts: [Answer], edit listed: List<Answer>) {
-  claim before Page.story_item(_, _, fact) { facts.has(fact) }
+fn new_story_items(edit page: Page, label: Str, facts: [Answer], edit listed: List<Answer>) {
+  claim before story_item(_, _, fact) { facts.has(fact) }
   claim every fact: Answer {
     listed.has(fact) == ((old listed).has(fact) or facts.has(fact))
   }
 
-  claim every fact in facts { (old listed).has(fact) or Page.story_item(fact: fact) called }
+  claim every fact in facts { (old listed).has(fact) or story_item(fact: fact) called }
 
   for fact in facts {
     if listed.has(fact) { continue }
-    @story_item(label, fact)
+    story_item(edit page, label, fact)
     listed.push(fact)
   }
 }
 
-fn Page.story_item(edit self, label: Str, fact: Answer) {
+fn story_item(edit page: Page, label: Str, fact: Answer) {
   heading: Text = match fact.topic {
     :chat(chat) => "About {chat.subject}"
     :excuse(issue) => "Excuse for {issue.subject()}"
   }
 
-  @labeled("  {label.pad_end(10)}", "{heading}: {fact.line()}")
+  page.labeled("  {label.pad_end(10)}", "{heading}: {fact.line()}")
 }
 
 spec fn was_given(race: Race, answer: Answer) -> Bool {
@@ -303,9 +270,9 @@ spec fn was_given(race: Race, answer: Answer) -> Bool {
 }
 
 // Only the listed answers count, since the side that another takes could give it away.
-fn Page.summary(edit self, race: Race, listed: [Answer]) {
+fn summary(edit page: Page, race: Race, listed: [Answer]) {
   // A line is made from listed answers that were really given, and has only sides that they take.
-  claim before Page.summary_item(_, sides, answers, _) {
+  claim before summary_item(_, sides, answers, _) {
     answers.all(answer => listed.has(answer) and was_given(race, answer))
       and sides.all(side => answers.any(answer => answer.stance() == side))
   }
@@ -313,13 +280,13 @@ fn Page.summary(edit self, race: Race, listed: [Answer]) {
   // No side that such an answer takes is left out.
   claim every answer in listed {
     if was_given(race, answer) and answer.stance() is some(side) {
-      any Page.summary_item(_, sides, _, _) returned _ { sides.has(side) }
+      any summary_item(_, sides, _, _) returned _ { sides.has(side) }
     }
   }
 
   // A line is about one matter, and calls that explained just when he has accepted an excuse for
   // it, which takes the same excuse from both ends.
-  claim before Page.summary_item(_, sides, _, is_explained) {
+  claim before summary_item(_, sides, _, is_explained) {
     any matter in Matter.all {
       sides.all(side => side == :yes(matter) or side == :no(matter))
         and is_explained == race.hare.explained.has(:matter(matter))
@@ -330,11 +297,13 @@ fn Page.summary(edit self, race: Race, listed: [Answer]) {
   slips = race.hare.heard
     .map(said => said.answer)
     .filter(answer => listed.has(answer) and answer.stance() is not none)
-  @paragraph(if slips.is_empty() { "You've let nothing slip." } else { "What you've let slip:" })
+  page.paragraph(
+    if slips.is_empty() { "You've let nothing slip." } else { "What you've let slip:" }
+  )
   for matter in Matter.all {
     sides = sides_taken(matter, slips)
     if sides.is_empty() { continue }
-    @summary_item(sides, slips, is_explained: race.hare.explained.has(:matter(matter)))
+    summary_item(edit page, sides, slips, is_explained: race.hare.explained.has(:matter(matter)))
   }
 }
 
@@ -355,10 +324,10 @@ fn sides_taken(matter: Matter, answers: [Answer]) -> List<Stance> {
   sides
 }
 
-fn Page.summary_item(edit self, sides: [Stance], answers: [Answer], is_explained: Bool) {
+fn summary_item(edit page: Page, sides: [Stance], answers: [Answer], is_explained: Bool) {
   clauses = sides.map(side => "{side.words()} ({in_a_list(subjects_on(side, answers))})")
   sentence = capitalized(clauses.join(", and "))
-  @list_item(if is_explained { "{sentence}. That's been explained." } else { "{sentence}." })
+  page.list_item(if is_explained { "{sentence}. That's been explained." } else { "{sentence}." })
 }
 
 // What the answers that take this side were about, each once.
@@ -373,19 +342,21 @@ fn subjects_on(side: Stance, answers: [Answer]) -> List<Text> {
 
 fn capitalized(text: Str) -> Text { text[..1].upper_ascii() + text[1..] }
 
-pub fn Page.ending(edit self, ending: Ending, doubts: Int) {
+pub fn ending(edit page: Page, ending: Ending, doubts: Int) {
   match ending {
     :found_out => {
-      @paragraph("=== FOUND OUT ===")
-      @paragraph(
+      page.paragraph("=== FOUND OUT ===")
+      page.paragraph(
         "The hare climbs on a gatepost and looks at one end of the field, and then at the other. "
           + "Bramble waves. \"There are TWO of you,\" he says, and then, with real horror, \"and I "
           + "made conversation with BOTH.\" You lose the coin."
       )
     }
     :hare_drops => {
-      @paragraph("=== YOU WIN ===")
-      @paragraph("The hare lies down in a furrow and hands up the gold coin. {last_words(doubts)}")
+      page.paragraph("=== YOU WIN ===")
+      page.paragraph(
+        "The hare lies down in a furrow and hands up the gold coin. {last_words(doubts)}"
+      )
     }
   }
 }

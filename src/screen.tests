@@ -1,5 +1,6 @@
 // These tests set each page of the sample games beside what really happened in the race.
 import ./hare { Retraction }
+import ./page { expect_item_layout, width }
 import ./playthrough {
   Step, all_answers, facts_to_send, flowing, in_words, issue_of, sample, sample_count,
   standing_after,
@@ -118,7 +119,7 @@ test "the ending says who won, and how many doubts he had" {
   expect page.contains("=== YOU WIN ===") == (doubts < 3)
 }
 
-fn menu(answers: [Answer]) -> Text {
+fn expected_menu(answers: [Answer]) -> Text {
   var items = List<Text>()
   for at, answer in answers { items.push("{at + 1} {answer.style.name} {answer.line()}") }
   items.join(" ")
@@ -172,7 +173,7 @@ test "bluff brings the latest standing doubt and its excuses when it's allowed, 
     expect flowing(page.lines)
       == "You think fast. His doubt is about {issue.subject()}, and this is what he heard. "
         + "{dialogue.quotation(doubt.earlier)} {dialogue.quotation(doubt.later)} You could say: "
-        + menu(Style.all.map(style => Answer { topic: :excuse(issue), style }))
+        + expected_menu(Style.all.map(style => Answer { topic: :excuse(issue), style }))
         + " Which excuse? (1, 2 or 3, or none)"
   }
 }
@@ -181,7 +182,7 @@ test "each question has its own menu, and each remark before one is true" {
   for step in sample(each(0..sample_count)).steps {
     race = step.game.race
     :question(question) = race.turn() else continue
-    var choices = menu(Style.all.map(style => Answer { topic: question.topic, style }))
+    var choices = expected_menu(Style.all.map(style => Answer { topic: question.topic, style }))
     if may_bluff(race) {
       choices += " You can type bluff to explain away his latest doubt."
     }
@@ -209,7 +210,7 @@ test "the burrow offers this lap's inventions and excuse, and gives the mood he'
   for at, step in played.steps {
     if step.game.race.turn() is not :burrow { continue }
     so_far = step.game.race.exchanges
-    offered = menu(facts_to_send(step.game.race))
+    offered = expected_menu(facts_to_send(step.game.race))
     room = played.limit.with_noun("fact", "facts")
     expect last_paragraph(step.page)
       .starts_with("You put your nose in the burrow. It carries {room}. {offered} Send which?")
@@ -332,32 +333,15 @@ fn arrangements(answers: [Answer]) -> List<List<Answer>> {
   all
 }
 
-fn expect_item_layout(lines: [Text]) {
-  for at, line in lines {
-    expect line == (if at == 0 { "  " } else { "    " }) + flowing([line])
-    expect line.size <= 79
-    if lines.get(at + 1)?.words().first() is some(next) { expect "{line} {next}".size > 79 }
-  }
-}
-
 test "whatever a matter's answers, just its first line is outdented, and each line is full" {
   matter = each(Matter.all)
   is_explained = each(false, true)
   slips = all_answers().filter(answer => not sides_taken(matter, [answer]).is_empty())
   for answers in arrangements(slips) {
     var page = Page.new()
-    page.summary_item(sides_taken(matter, answers), answers, is_explained)
+    summary_item(edit page, sides_taken(matter, answers), answers, is_explained)
     expect_item_layout(page.lines)
   }
-}
-
-// Today's answers never fill a second line, but new wording could.
-test "an item of any length keeps its words, and fills each line" (sizes: List<u8>) {
-  text = (sizes + [0]).map(size => "x".repeat(1 + size % 20)).join(" ")
-  var page = Page.new()
-  page.list_item(text)
-  expect flowing(page.lines) == text
-  expect_item_layout(page.lines)
 }
 
 // This goes by the printed pages alone. They show an answer as said by putting it after "YOU:" or

@@ -4,13 +4,13 @@
 import ./dialogue
 import ./hare { End }
 import ./itinerary { Question }
+import ./page { Page, hanging, width }
 import ./race { Exchange, Race }
-import ./screen { Page, hanging }
 import ./talk { Topic }
 import ./twin { Reason }
 
 const divider = " | "
-const column_width = (screen.width - divider.size) / 2
+const column_width = (width - divider.size) / 2
 
 // One end's exchange, in the parts that line up with the other end's. Each is a list of lines.
 data Column { question: List<Text> = [], answer: List<Text> = [], reaction: List<Text> = [] }
