@@ -18,6 +18,12 @@ pub fn hanging(label: Str, text: Str, columns: Int) -> List<Text> {
   lines
 }
 
+// As in "a", "a and b" or "a, b and c".
+pub fn in_a_list(items: [Text]) -> Text {
+  if items.size <= 2 { return items.join(" and ") }
+  "{items[..items.size - 1].join(", ")} and {items[items.size - 1]}"
+}
+
 pub fn Page.labeled(edit self, label: Str, text: Str) { @lines.append(hanging(label, text, width)) }
 
 pub fn Page.add(edit self, text: Str) { @labeled("", text) }

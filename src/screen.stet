@@ -1,10 +1,11 @@
 // What the player is shown during the race.
 import ./dialogue
-import ./hare { Doubt, doubts_to_be_sure, has_matching_excuses }
+import ./hare { Doubt, doubts_to_be_sure }
 import ./itinerary { Question }
-import ./page { Page }
+import ./page { Page, in_a_list }
 import ./race { Ending, Exchange, Race, Refusal, Shout }
-import ./talk { Answer, Matter, Stance, Style, Topic }
+import ./summary
+import ./talk { Answer, Style, Topic }
 import ./twin { Habit, Mood }
 
 fn hare_says(edit page: Page, text: Str) { page.labeled("HARE: ", text) }
@@ -20,12 +21,6 @@ fn menu(edit page: Page, topic: Topic) {
 }
 
 fn facts(count: Int) -> Text { count.with_noun("fact", "facts") }
-
-// As in "a", "a and b" or "a, b and c".
-fn in_a_list(items: [Text]) -> Text {
-  if items.size <= 2 { return items.join(" and ") }
-  "{items[..items.size - 1].join(", ")} and {items[items.size - 1]}"
-}
 
 table explanation(habit: Habit) -> Str {
   :obliging => "She won't be outdone, she mothers the tired, and she takes a sharp word to heart."
@@ -200,7 +195,7 @@ pub fn story(edit page: Page, race: Race) {
   }
 
   // The summary is of just those answers.
-  claim before summary(_, summed_up, listed) {
+  claim before summary.sum_up(summed_up, listed) {
     identical(summed_up, race)
       and every fact: Answer { listed.has(fact) == reached_player(race, fact) }
   }
@@ -232,7 +227,7 @@ pub fn story(edit page: Page, race: Race) {
   new_story_items(edit page, "from her", race.burrow.carried(:from_twin), edit listed)
   quoted = race.hare.doubts.flat_map(doubt => [doubt.earlier.answer, doubt.later.answer])
   new_story_items(edit page, "quoted", quoted, edit listed)
-  summary(edit page, race, listed)
+  summary.show(edit page, summary.sum_up(race, listed))
 
   // This goes by the lap alone, or it would tell the player something of what she said.
   if race.lap > 1 {
@@ -264,83 +259,6 @@ fn story_item(edit page: Page, label: Str, fact: Answer) {
 
   page.labeled("  {label.pad_end(10)}", "{heading}: {fact.line()}")
 }
-
-spec fn was_given(race: Race, answer: Answer) -> Bool {
-  race.exchanges.any(exchange => exchange.said.answer == answer)
-}
-
-// Only the listed answers count, since the side that another takes could give it away.
-fn summary(edit page: Page, race: Race, listed: [Answer]) {
-  // A line is made from listed answers that were really given, and has only sides that they take.
-  claim before summary_item(_, sides, answers, _) {
-    answers.all(answer => listed.has(answer) and was_given(race, answer))
-      and sides.all(side => answers.any(answer => answer.stance() == side))
-  }
-
-  // No side that such an answer takes is left out.
-  claim every answer in listed {
-    if was_given(race, answer) and answer.stance() is some(side) {
-      any summary_item(_, sides, _, _) returned _ { sides.has(side) }
-    }
-  }
-
-  // A line is about one matter, and calls that explained just when he has accepted an excuse for
-  // it, which takes the same excuse from both ends.
-  claim before summary_item(_, sides, _, is_explained) {
-    any matter in Matter.all {
-      sides.all(side => side == :yes(matter) or side == :no(matter))
-        and is_explained == race.hare.explained.has(:matter(matter))
-        and (not is_explained or has_matching_excuses(race.hare.heard, :matter(matter)))
-    }
-  }
-
-  slips = race.hare.heard
-    .map(said => said.answer)
-    .filter(answer => listed.has(answer) and answer.stance() is not none)
-  page.paragraph(
-    if slips.is_empty() { "You've let nothing slip." } else { "What you've let slip:" }
-  )
-  for matter in Matter.all {
-    sides = sides_taken(matter, slips)
-    if sides.is_empty() { continue }
-    summary_item(edit page, sides, slips, is_explained: race.hare.explained.has(:matter(matter)))
-  }
-}
-
-// The sides that the answers take on a matter, with the one that they take first coming first.
-fn sides_taken(matter: Matter, answers: [Answer]) -> List<Stance> {
-  claim every side: Stance {
-    result.has(side)
-      == ((side == :yes(matter) or side == :no(matter))
-        and answers.any(answer => answer.stance() == side))
-  }
-
-  var sides = List<Stance>()
-  for answer in answers {
-    side = answer.stance() else continue
-    if side == :yes(matter) or side == :no(matter) { sides.push_unique(side) }
-  }
-
-  sides
-}
-
-fn summary_item(edit page: Page, sides: [Stance], answers: [Answer], is_explained: Bool) {
-  clauses = sides.map(side => "{side.words()} ({in_a_list(subjects_on(side, answers))})")
-  sentence = capitalized(clauses.join(", and "))
-  page.list_item(if is_explained { "{sentence}. That's been explained." } else { "{sentence}." })
-}
-
-// What the answers that take this side were about, each once.
-fn subjects_on(side: Stance, answers: [Answer]) -> List<Text> {
-  var subjects = List<Text>()
-  for answer in answers {
-    if answer.stance() == side { subjects.push_unique(answer.topic.subject()) }
-  }
-
-  subjects
-}
-
-fn capitalized(text: Str) -> Text { text[..1].upper_ascii() + text[1..] }
 
 pub fn ending(edit page: Page, ending: Ending, doubts: Int) {
   match ending {

@@ -1,10 +1,11 @@
 // These tests set each page of the sample games beside what really happened in the race.
 import ./hare { Retraction }
-import ./page { expect_item_layout, width }
+import ./page { width }
 import ./playthrough {
   Step, all_answers, facts_to_send, flowing, in_words, issue_of, sample, sample_count,
   standing_after,
 }
+import ./talk { Matter, Stance }
 import ./twin { Twin }
 
 fn spoken_habit(twin: Twin) -> Text {
@@ -319,28 +320,6 @@ test "the story has the player's answers, her replies, what he quoted, a summary
     page = game.respond("story")
     expect flowing(page.lines) == "{story} {prompt_after(step)}"
     expect page.lines.all(line => line.size <= 79) and game == step.game
-  }
-}
-
-// Every way to choose one or more of the answers, in every order.
-fn arrangements(answers: [Answer]) -> List<List<Answer>> {
-  var all = List<List<Answer>>()
-  for first in answers {
-    all.push([first])
-    for rest in arrangements(answers.filter(answer => answer != first)) { all.push([first] + rest) }
-  }
-
-  all
-}
-
-test "whatever a matter's answers, just its first line is outdented, and each line is full" {
-  matter = each(Matter.all)
-  is_explained = each(false, true)
-  slips = all_answers().filter(answer => not sides_taken(matter, [answer]).is_empty())
-  for answers in arrangements(slips) {
-    var page = Page.new()
-    summary_item(edit page, sides_taken(matter, answers), answers, is_explained)
-    expect_item_layout(page.lines)
   }
 }
 

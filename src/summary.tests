@@ -1,5 +1,7 @@
 // The summary that ends the story, as the player reads it.
 import ./burrow { Limit }
+import ./page { expect_item_layout }
+import ./playthrough { all_answers }
 import ./scripted { game_after, play }
 
 // The story's last paragraph.
@@ -118,4 +120,26 @@ test "a matter's first line may fill all 79 columns" {
     "    been explained.",
     warning,
   ]
+}
+
+// Every way to choose one or more of the answers, in every order.
+fn arrangements(answers: [Answer]) -> List<List<Answer>> {
+  var all = List<List<Answer>>()
+  for first in answers {
+    all.push([first])
+    for rest in arrangements(answers.filter(answer => answer != first)) { all.push([first] + rest) }
+  }
+
+  all
+}
+
+test "whatever a matter's answers, just its first line is outdented, and each line is full" {
+  matter = each(Matter.all)
+  is_explained = each(false, true)
+  slips = all_answers().filter(answer => not sides_taken(matter, [answer]).is_empty())
+  for answers in arrangements(slips) {
+    var page = Page.new()
+    show_slip(edit page, Slip { matter, sides: sides_taken(matter, answers), is_explained })
+    expect_item_layout(page.lines)
+  }
 }

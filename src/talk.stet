@@ -66,6 +66,12 @@ pub fn Issue.subject(self) -> Str {
 
 pub type Stance = yes(Matter) | no(Matter)
 
+pub fn Stance.matter(self) -> Matter {
+  match self {
+    :yes(matter) | :no(matter) => matter
+  }
+}
+
 // How the hare puts it.
 pub fn Stance.words(self) -> Str {
   match self {
@@ -131,9 +137,7 @@ pub fn dispute(a: Answer, b: Answer) -> Issue? {
   match a.topic {
     :excuse(issue) => issue
     :chat(chat) if a.topic == b.topic => :question(chat)
-    :chat(_) => match try a.stance() {
-      :yes(matter) | :no(matter) => :matter(matter)
-    }
+    :chat(_) => :matter((try a.stance()).matter())
   }
 }
 
