@@ -4,6 +4,7 @@ import ./page { Page }
 import ./race { Race }
 import ./screen
 import ./side_by_side
+import ./story
 import ./talk { Answer }
 import ./typing
 
@@ -120,7 +121,7 @@ pub fn Game.respond(edit self, typed: Str) -> Page {
 
   match typed.trim().lower_ascii() {
     "quit" => return @finish()
-    "story" => screen.story(edit page, @race)
+    "story" => story.show(edit page, @race)
     "help" | "?" => screen.rules(edit page, @race)
     "bluff" => @offer_excuses(edit page)
     line if @is_choosing_excuse => @choose_excuse(line, edit page)

@@ -3,8 +3,8 @@ import sha256
 import ./burrow { TooManyFacts }
 import ./playthrough { Step, first_bluffer, issue_of, sample, sample_count, standing_after }
 import ./page { Page }
-import ./screen
 import ./scripted { game_after, marriage_doubt }
+import ./story
 import ./talk { Issue, conflict }
 
 fn harmless_style(topic: Topic) -> Style {
@@ -299,7 +299,7 @@ fn has_told_the_same(a: Race, b: Race) -> Bool {
 
 fn story_of(race: Race) -> List<Text> {
   var page = Page.new()
-  screen.story(edit page, race)
+  story.show(edit page, race)
   page.lines
 }
 

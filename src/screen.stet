@@ -1,10 +1,9 @@
-// What the player is shown during the race.
+// The narration: the rules, the prompts, and what the player sees and hears as the race goes on.
 import ./dialogue
 import ./hare { Doubt, doubts_to_be_sure }
 import ./itinerary { Question }
 import ./page { Page, in_a_list }
 import ./race { Ending, Exchange, Race, Refusal, Shout }
-import ./summary
 import ./talk { Answer, Style, Topic }
 import ./twin { Habit, Mood }
 
@@ -174,90 +173,6 @@ pub fn twins_lap(edit page: Page, sent: [Answer], reply: [Answer], shouts: [Shou
       :retraction(retraction) => hare_says(edit page, dialogue.apology(retraction))
     }
   }
-}
-
-// Whether the player gave this answer, was sent it, or has heard the hare quote it.
-spec fn reached_player(race: Race, fact: Answer) -> Bool {
-  race.exchanges.any(exchange => exchange.said.end == :top and exchange.said.answer == fact)
-    or race.burrow.messages.any(
-      message => message.direction == :from_twin and message.facts.has(fact)
-    )
-    or race.hare.doubts.any(doubt => doubt.earlier.answer == fact or doubt.later.answer == fact)
-}
-
-// Reminds the player of their own answers, then her replies, then what the hare has quoted, and
-// sums up what those answers let slip.
-pub fn story(edit page: Page, race: Race) {
-  // It gives nothing away, and it leaves nothing out.
-  claim before story_item(_, _, fact) { reached_player(race, fact) }
-  claim every fact: Answer {
-    if reached_player(race, fact) { story_item(fact: fact) called }
-  }
-
-  // The summary is of just those answers.
-  claim before summary.sum_up(summed_up, listed) {
-    identical(summed_up, race)
-      and every fact: Answer { listed.has(fact) == reached_player(race, fact) }
-  }
-
-  // It never passes for the whole truth while an answer is missing from it.
-  claim if race.exchanges.any(exchange => not reached_player(race, exchange.said.answer)) {
-    page.lines.last() == "Bramble may have let something slip in an answer that isn't listed here."
-  }
-
-  page.paragraph("Your story so far:")
-  own = race.exchanges.filter(exchange => exchange.said.end == :top)
-  for at, exchange in own {
-    invariant every done in own[..at] { story_item(fact: done.said.answer) called }
-
-    fact = exchange.said.answer
-    was_sent = race.burrow.carried(:to_twin).has(fact)
-    label = if exchange.question.is_check {
-      "checked"
-    } else if was_sent {
-      "sent"
-    } else {
-      "not sent"
-    }
-
-    story_item(edit page, label, fact)
-  }
-
-  var listed = own.map(exchange => exchange.said.answer)
-  new_story_items(edit page, "from her", race.burrow.carried(:from_twin), edit listed)
-  quoted = race.hare.doubts.flat_map(doubt => [doubt.earlier.answer, doubt.later.answer])
-  new_story_items(edit page, "quoted", quoted, edit listed)
-  summary.show(edit page, summary.sum_up(race, listed))
-
-  // This goes by the lap alone, or it would tell the player something of what she said.
-  if race.lap > 1 {
-    page.add_verbatim("Bramble may have let something slip in an answer that isn't listed here.")
-  }
-}
-
-// Lists those of the facts that aren't listed yet.
-fn new_story_items(edit page: Page, label: Str, facts: [Answer], edit listed: List<Answer>) {
-  claim before story_item(_, _, fact) { facts.has(fact) }
-  claim every fact: Answer {
-    listed.has(fact) == ((old listed).has(fact) or facts.has(fact))
-  }
-
-  claim every fact in facts { (old listed).has(fact) or story_item(fact: fact) called }
-
-  for fact in facts {
-    if listed.has(fact) { continue }
-    story_item(edit page, label, fact)
-    listed.push(fact)
-  }
-}
-
-fn story_item(edit page: Page, label: Str, fact: Answer) {
-  heading: Text = match fact.topic {
-    :chat(chat) => "About {chat.subject}"
-    :excuse(issue) => "Excuse for {issue.subject()}"
-  }
-
-  page.labeled("  {label.pad_end(10)}", "{heading}: {fact.line()}")
 }
 
 pub fn ending(edit page: Page, ending: Ending, doubts: Int) {
