@@ -179,28 +179,3 @@ test "she has heard both answers of the doubt that she explained, and avoids bot
   expect page_without.contains("Carrying my little brothers up to bed. There are nine.")
   expect page_without.contains("=== LAP 3 OF 9 === Doubts: 2 of 3 ===")
 }
-
-test "the story has the player's excuse where they gave it, and hers if he quoted it" {
-  var game = game_after(7, "{marriage_doubt}, bluff, 2, 1, 2, 1, 1, 1, none")
-  story = play(edit game, "story")
-  expect story.contains(
-    "It's a bit much. not sent Excuse for marriage: We keep meaning to get up for the wedding, but "
-      + "it's so warm in bed. checked About last night:"
-  )
-  expect story.contains("quoted Excuse for marriage: She married me. I never married her back.")
-}
-
-test "the story has an excuse that both gave just once" {
-  (message, label) = each(("none", "not sent"), ("4", "sent"))
-  var game = game_after(7, "{marriage_doubt}, bluff, 1, 1, 2, 1, 1, 1")
-  expect play(edit game, message).contains("I drop every doubt about marriage")
-  story = play(edit game, "story")
-  expect story.contains("It's a bit much. {label} Excuse for marriage: She married me.")
-  expect story.count("Excuse for") == 1
-}
-
-test "the story keeps the answers of a dropped doubt" {
-  var game = game_after(7, "{marriage_doubt}, bluff, 2, 2, 2, 1, 1, 1, 4")
-  expect game.race.hare.explained == [:matter(:marriage)]
-  expect play(edit game, "story").contains("quoted About last night: At a ball, refusing dukes.")
-}

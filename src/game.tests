@@ -63,106 +63,6 @@ test "spaces and capitals don't matter" {
   expect game_after(7, "QUIT").is_over
 }
 
-test "the story has what was said, sent and received, and keeps the twin's other answer back" {
-  var game = game_after(7, "3, 3, 3, 1")
-  story = play(edit game, "story")
-  expect story.contains("sent About your coach: A lawnmower. not sent About your spines: Eleven.")
-  expect story.contains("from her About your book: The big cookery one.")
-  expect not story.contains("About last night")
-}
-
-test "the story keeps a fact that she sent, even after the player has contradicted it" {
-  var game = game_after(7, "3, 3, 3, 1, 1, 3")
-  story = play(edit game, "story")
-  expect story.contains("About your book: The Highway Code.")
-  expect story.contains("from her About your book: The big cookery one. I can't read,")
-}
-
-// The story's lines, without its heading or the prompt that follows it.
-fn story_after(seed: Int, lines: Str) -> List<Text> {
-  var game = game_after(seed, lines)
-  game.respond("story").lines.split_where(line => line.is_empty())[1][1..]
-}
-
-test "the story ends with the answers of hers that he quoted, at her end or at the player's" {
-  expect story_after(1, "2, 1, 2, 2 3, 3, 3") == [
-    "  not sent  About your best day: The day I fell into a trifle.",
-    "  sent      About your first word: 'Checkmate.'",
-    "  sent      About your job: I read bedtime stories to dormice. We've never",
-    "            reached page two.",
-    "  checked   About your treasure: A lucky hare's foot. Nobody you know.",
-    "  checked   About your birthplace: Down a drain. It was raining. It still is,",
-    "            down there.",
-    "  quoted    About your best day: My near-wedding. I never did marry. She was a",
-    "            hairbrush.",
-    "  quoted    About your treasure: A medal from the Pope. I popped over to Rome",
-    "            for it.",
-  ]
-}
-
-test "an answer that he has only hinted at stays out of the story" {
-  expect story_after(49, "1, 2, 2, 1 2") == [
-    "  sent      About your coach: A cheetah, in my years abroad. I soon had to let",
-    "            him go.",
-    "  sent      About the prize money: All of it on an anniversary supper for my",
-    "            wife.",
-    "  not sent  About last night: In bed, under a pancake.",
-    "  quoted    About last night: At the bottom of the pond. I can't swim, so I",
-    "            walked.",
-  ]
-}
-
-test "an answer that was both sent and quoted is listed once, as from her" {
-  expect story_after(7, "3, 3, 3, 1, 1, 3") == [
-    "  sent      About your coach: A lawnmower.",
-    "  not sent  About your spines: Eleven. The rest are painted on.",
-    "  not sent  About your friend: A conker. He's gone very quiet since the autumn.",
-    "  checked   About last night: At a ball, refusing dukes. I've never married. It",
-    "            would be unfair on the rest.",
-    "  checked   About your book: The Highway Code. It has pictures of where I last",
-    "            saw everyone.",
-    "  from her  About your book: The big cookery one. I can't read, but the pages",
-    "            taste of jam.",
-    "  quoted    About your friend: A flea called Gerald. We go everywhere together.",
-  ]
-}
-
-test "a quoted answer that the player gave, before or since, keeps the player's label" {
-  first_lap: List<Text> = [
-    "  sent      About your coach: My big sister. She ran ahead with a biscuit.",
-    "  not sent  About your spines: Five thousand and two. My wife counts them to",
-    "            get to sleep.",
-    "  sent      About your friend: The Moon. She follows me everywhere. It's a bit",
-    "            much.",
-  ]
-  expect story_after(7, "2, 2, 1, 1 3")
-    == first_lap + [
-      "  quoted    About last night: At a ball, refusing dukes. I've never married. It",
-      "            would be unfair on the rest.",
-    ]
-  expect story_after(7, "2, 2, 1, 1 3, 1")
-    == first_lap + [
-      "  checked   About last night: At a ball, refusing dukes. I've never married. It",
-      "            would be unfair on the rest.",
-    ]
-}
-
-test "an answer that he has quoted in two doubts is listed once" {
-  story = flowing(story_after(16, "3, 1, 2, 2 3, 3, 3, 1"))
-  expect story.ends_with(
-    "Abroad comes to me. quoted About your treasure: A medal from the Pope. I popped over to Rome "
-      + "for it."
-  )
-}
-
-test "with no doubt and no reply, the story has just the player's answers" {
-  expect story_after(7, "3, 3, 3, 1 3") == [
-    "  sent      About your coach: A lawnmower.",
-    "  not sent  About your spines: Eleven. The rest are painted on.",
-    "  sent      About your friend: A conker. He's gone very quiet since the autumn.",
-  ]
-}
-
 // Every line that's printed on the way to lap 9 with no doubt.
 fn flawless_pages() -> List<Text> {
   var game = Game.new(7, 2)

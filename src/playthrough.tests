@@ -58,6 +58,28 @@ pub table in_words(stance: Stance) -> Str {
   :no(:travel)    => "you've never been abroad"
 }
 
+// As in "your coach, your spines and your friend". This doesn't call in_a_list, so that a slip in
+// it shows.
+pub fn listed_subjects(topics: [Topic]) -> Text {
+  var subjects: Text = ""
+  for at, topic in topics {
+    if at > 0 {
+      subjects += if at == topics.size - 1 { " and " } else { ", " }
+    }
+
+    subjects += topic.subject()
+  }
+
+  subjects
+}
+
+// The end of the step's page, from where it asks for the next line.
+pub fn prompt_after(step: Step) -> Text {
+  paragraphs = step.page.lines.split_where(line => line.is_empty())
+  count = if step.game.race.turn() is :burrow { 2 } else { 1 }
+  paragraphs.last_items(count).map(lines => flowing(lines)).join(" ")
+}
+
 pub fn sample(seed: Int) -> Playthrough {
   limit: Limit = [1, 2, 2, 3, 5][seed % 5]
   var game = Game.new(seed, limit), rng = random.new(seed + 1000), steps = List<Step>()

@@ -1,10 +1,8 @@
 import codec
 import sha256
 import ./burrow { TooManyFacts }
-import ./playthrough { Step, first_bluffer, issue_of, sample, sample_count, standing_after }
-import ./page { Page }
+import ./playthrough { first_bluffer, issue_of, sample, sample_count, standing_after }
 import ./scripted { game_after, marriage_doubt }
-import ./story
 import ./talk { Issue, conflict }
 
 fn harmless_style(topic: Topic) -> Style {
@@ -267,8 +265,9 @@ test "a race with no bluff has the questions, answers, doubts and ending that it
     == "884a8518d0262a273026cd5694db5464f8d5064504ef2c01a2463bf62a945638"
 }
 
-// The races in which he asks one of the twin's next two new questions in another mood.
-fn with_other_moods(race: Race) -> List<Race> {
+// The races in which he asks one of the twin's next two new questions in another mood. This is
+// for story.tests, which can't change a race's laps.
+pub fn with_other_moods(race: Race) -> List<Race> {
   var others = List<Race>()
   for at, question in race.laps[race.lap].questions {
     if question.is_check { continue }
@@ -280,47 +279,4 @@ fn with_other_moods(race: Race) -> List<Race> {
   }
 
   others
-}
-
-fn Race.repeat_move(edit self, step: Step) {
-  if @turn() is :burrow {
-    _ = @send(step.sent)
-    return
-  }
-
-  style = step.game.race.exchanges[step.before.exchanges.size].said.answer.style
-  _ = if step.offer is none { @answer(style) } else { @bluff(style) }
-}
-
-// Whether a player who made the same moves in both has had the same replies, doubts and pardons.
-fn has_told_the_same(a: Race, b: Race) -> Bool {
-  a.burrow == b.burrow and a.hare.doubts == b.hare.doubts and a.hare.explained == b.hare.explained
-}
-
-fn story_of(race: Race) -> List<Text> {
-  var page = Page.new()
-  story.show(edit page, race)
-  page.lines
-}
-
-test "two races that differ only in answers that the player hasn't been told have the same story" {
-  var laps_compared = Set<Int>()
-  for seed in 0..sample_count {
-    steps = sample(seed).steps
-    for at, parting in steps {
-      if parting.before.turn() is not :burrow { continue }
-      var others = with_other_moods(parting.before)
-      for edit other in others {
-        for step in steps[at..] {
-          other.repeat_move(step)
-          race = step.game.race
-          if other.hare.heard == race.hare.heard or not has_told_the_same(other, race) { break }
-          expect story_of(other) == story_of(race)
-          laps_compared.add(race.lap)
-        }
-      }
-    }
-  }
-
-  expect [3, 5, 7, 9].all(lap => laps_compared.has(lap))
 }

@@ -2,10 +2,9 @@
 import ./hare { Retraction }
 import ./page { width }
 import ./playthrough {
-  Step, all_answers, facts_to_send, flowing, in_words, issue_of, sample, sample_count,
+  Step, facts_to_send, flowing, issue_of, listed_subjects, prompt_after, sample, sample_count,
   standing_after,
 }
-import ./talk { Matter, Stance }
 import ./twin { Twin }
 
 fn spoken_habit(twin: Twin) -> Text {
@@ -14,19 +13,6 @@ fn spoken_habit(twin: Twin) -> Text {
       mood => "{Twin.new(twin.habit).reply(:chat(:age), mood).answer.style.name} if he's {mood.name}"
     )
     .join(", ")
-}
-
-fn listed_subjects(topics: [Topic]) -> Text {
-  var subjects: Text = ""
-  for at, topic in topics {
-    if at > 0 {
-      subjects += if at == topics.size - 1 { " and " } else { ", " }
-    }
-
-    subjects += topic.subject()
-  }
-
-  subjects
 }
 
 // All that the page should say of the twin's lap, and the heading of the lap after it.
@@ -239,115 +225,4 @@ test "the rules give the habit that she has, with the explanation that fits it" 
   }
 
   expect told.size == 3
-}
-
-fn story_line(fact: Answer) -> Text {
-  if fact.topic is :excuse(issue) { return "Excuse for {issue.subject()}: {fact.line()}" }
-  "About {fact.topic.subject()}: {fact.line()}"
-}
-
-// What the summary of this story should say, by the rules in NOTES.md. It doesn't ask the hare what
-// he has accepted.
-fn summary_of(story: Str, race: Race) -> Text {
-  given = race.exchanges.map(exchange => exchange.said.answer)
-  told = given.filter(answer => story.contains(answer.line()))
-  var lines = List<Text>()
-  for matter in [Matter.swimming, Matter.reading, Matter.marriage, Matter.family, Matter.travel] {
-    sides = [Stance.yes(matter), Stance.no(matter)]
-      .filter(side => told.any(answer => answer.stance() == side))
-      .sorted_by(
-        side => told.find_where(answer => answer.stance() == side) else panic("it's taken")
-      )
-    if sides.is_empty() { continue }
-    var line: Text = ""
-    for side in sides {
-      topics = told.filter(answer => answer.stance() == side).map(answer => answer.topic)
-      line += if line.is_empty() { "Y" + in_words(side)[1..] } else { ", and " + in_words(side) }
-      line += " ({listed_subjects(Set.of(topics).keys())})"
-    }
-
-    excuses = given.filter(answer => answer.topic == :excuse(:matter(matter)))
-    is_explained = excuses.size == 2 and excuses[0] == excuses[1]
-    lines.push(line + if is_explained { ". That's been explained." } else { "." })
-  }
-
-  if lines.is_empty() { return "You've let nothing slip." }
-  "What you've let slip: {lines.join(" ")}"
-}
-
-test "the story has the player's answers, her replies, what he quoted, a summary, and no more" {
-  played = sample(each(0..sample_count))
-  var sent = List<Answer>()
-  for step in played.steps.filter(step => step.game.race.turn() is not :over(_)) {
-    sent += step.sent
-    race = step.game.race
-    var story: Text = "Your story so far:"
-    mine = race.exchanges.filter(exchange => exchange.said.lap % 2 == 1)
-    for exchange in mine {
-      fact = exchange.said.answer
-      label = if exchange.question.is_check {
-        "checked"
-      } else if sent.has(fact) {
-        "sent"
-      } else {
-        "not sent"
-      }
-
-      story += " {label} {story_line(fact)}"
-    }
-
-    for message in race.burrow.messages.filter(message => message.direction == :from_twin) {
-      for fact in message.facts {
-        if mine.any(exchange => exchange.said.answer == fact) { continue }
-        story += " from her {story_line(fact)}"
-      }
-    }
-
-    quotations = race.exchanges
-      .filter_map(exchange => exchange.doubt)
-      .flat_map(doubt => [doubt.earlier, doubt.later])
-    for said in quotations.filter(said => said.end == :bottom) {
-      item = story_line(said.answer)
-      if not story.contains(item) { story += " quoted {item}" }
-    }
-
-    story += " {summary_of(story, race)}"
-    if race.lap >= 3 {
-      story += " Bramble may have let something slip in an answer that isn't listed here."
-    }
-
-    var game = copy step.game
-    page = game.respond("story")
-    expect flowing(page.lines) == "{story} {prompt_after(step)}"
-    expect page.lines.all(line => line.size <= 79) and game == step.game
-  }
-}
-
-// This goes by the printed pages alone. They show an answer as said by putting it after "YOU:" or
-// in quotes, whoever is speaking, and a menu does neither.
-test "the story has each answer that a page has shown as said, just once, and no other" {
-  answers = all_answers()
-  var told = List<Answer>()
-  for step in sample(each(0..sample_count)).steps {
-    if step.game.race.turn() is :over(_) { break }
-    page = flowing(step.page.lines)
-    told += answers.filter(
-      answer => page.contains("YOU: {answer.line()}") or page.contains("\"{answer.line()}\"")
-    )
-
-    var game = copy step.game
-    story = flowing(game.respond("story").lines).trim_suffix(prompt_after(step))
-    for answer in answers {
-      times = if told.has(answer) { 1 } else { 0 }
-      expect story.count(answer.line()) == times
-      expect story.count(story_line(answer)) == times
-    }
-  }
-}
-
-// The end of the step's page, from where it asks for the next line.
-fn prompt_after(step: Step) -> Text {
-  paragraphs = step.page.lines.split_where(line => line.is_empty())
-  count = if step.game.race.turn() is :burrow { 2 } else { 1 }
-  paragraphs.last_items(count).map(lines => flowing(lines)).join(" ")
 }
