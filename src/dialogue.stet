@@ -2,7 +2,6 @@
 import ./hare { Doubt, Remembered, Retraction }
 import ./itinerary { Question }
 import ./race { Exchange, Race }
-import ./talk { Answer }
 
 const check_openings: List<Text> = [
   "Remind me.", "Humour me.", "Once more, please.", "Just checking.",
@@ -23,21 +22,20 @@ const agreements: List<Text> = [
 ]
 
 pub fn asking(question: Question) -> Text {
-  if question.explains is some(doubt) {
-    return "Something has been bothering me. {grounds(doubt)} {question.topic.question()}"
+  words = question.topic().question()
+  match question.about {
+    :doubt(doubt) => "Something has been bothering me. {grounds(doubt)} {words}"
+    :chat(chat) if question.is_check => "{check_openings[Int(chat) % check_openings.size]} {words}"
+    :chat(_) => words
   }
-
-  if not question.is_check { return question.topic.question() }
-  :chat(chat) = question.topic else panic("an excuse has a doubt to explain")
-  "{check_openings[Int(chat) % check_openings.size]} {question.topic.question()}"
 }
 
 // What he lets slip about the twin's answer to this question, before he asks it again.
 pub fn remark(race: Race, question: Question) -> Text? {
-  subject = question.topic.subject()
+  subject = question.topic().subject()
   match try question.remark {
     :hint => {
-      hers = race.exchange_about(question.topic, :bottom) else panic("she answered a lap ago")
+      hers = race.exchange_about(question.topic(), :bottom) else panic("she answered a lap ago")
       "I keep thinking about {subject}. {hers.said.answer.hint()}"
     }
     :was(mood) => "Forgive me for being so {mood.name} when I asked about {subject}."
@@ -68,8 +66,7 @@ pub fn accusation(doubt: Doubt) -> Text { "Hold on. {grounds(doubt)}" }
 
 // Quotes both answers in full, and says why they conflict.
 fn grounds(doubt: Doubt) -> Text {
-  why = objection(doubt.earlier.answer, doubt.later.answer)
-  "{quotation(doubt.earlier)} {quotation(doubt.later)} {why}"
+  "{quotation(doubt.earlier)} {quotation(doubt.later)} {objection(doubt)}"
 }
 
 pub fn quotation(said: Remembered) -> Text {
@@ -77,10 +74,10 @@ pub fn quotation(said: Remembered) -> Text {
   "On lap {said.lap}, {link} {said.answer.topic.subject()}, you said \"{said.answer.line()}\""
 }
 
-fn objection(earlier: Answer, later: Answer) -> Text {
-  if earlier.topic == later.topic { return "Well, which is it?" }
-  match earlier.stance() else panic("answers on two topics conflict only by their stances") {
-    :yes(matter) => "So {matter.yes}, and {matter.no}?"
-    :no(matter) => "So {matter.no}, and {matter.yes}?"
+// Two answers to one question, or two excuses, are simply different. Otherwise he names both sides.
+fn objection(doubt: Doubt) -> Text {
+  match (doubt.issue, doubt.earlier.answer.stance(), doubt.later.answer.stance()) {
+    (:matter(_), some(first), some(second)) => "So {first.words()}, and {second.words()}?"
+    else => "Well, which is it?"
   }
 }

@@ -1,7 +1,8 @@
 import ./excuses
+import ./itinerary { About }
 import ./playthrough { all_answers, in_words, sample, sample_count, standing_after }
 import ./repertoire
-import ./talk { Issue, Style, conflict, dispute }
+import ./talk { Answer, Issue, Style, Topic, conflict, dispute }
 
 fn doubt_over(earlier: Answer, later: Answer) -> Doubt {
   Doubt {
@@ -48,12 +49,7 @@ test "he quotes both answers when he asks for an excuse" {
     Answer { topic: :chat(:coach), style: :gloomy },
     Answer { topic: :chat(:coach), style: :cosy },
   )
-  expect asking(Question {
-    topic: :excuse(doubt.issue),
-    mood: :smug,
-    is_check: true,
-    explains: doubt,
-  })
+  expect asking(Question { about: :doubt(doubt), mood: :smug, is_check: true })
     == "Something has been bothering me. On lap 1, about your coach, you said \"A lawnmower.\" "
       + "On lap 4, about your coach, you said \"My big sister. She ran ahead with a biscuit.\" "
       + "Well, which is it? What is your excuse?"
@@ -106,9 +102,26 @@ fn retort_written_for(answer: Answer) -> Str {
   retort
 }
 
+// What a question with this topic could be about.
+fn about(topic: Topic) -> About {
+  match topic {
+    :chat(chat) => :chat(chat)
+    :excuse(issue) => {
+      answers = all_answers().filter(answer => not answer.is_excuse())
+      for a in answers {
+        if answers.first_where(b => dispute(a, b) == issue) is some(b) {
+          return :doubt(doubt_over(a, b))
+        }
+      }
+
+      panic("he can have a doubt about anything that has an excuse")
+    }
+  }
+}
+
 fn first_reaction_to(answer: Answer) -> Text {
   reaction(Race.new(7, 2), Exchange {
-    question: Question { topic: answer.topic, mood: :smug },
+    question: Question { about: about(answer.topic), mood: :smug },
     said: Remembered { lap: 1, end: :top, answer },
     reason: none,
     doubt: none,

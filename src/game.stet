@@ -102,7 +102,8 @@ pub fn Game.respond(edit self, typed: Str) -> Page {
       and was.turn() is :question(question)
       and typing.parse_style(words) is some(style) {
     @race.exchanges.size == was.exchanges.size + 1
-      and @race.exchanges[was.exchanges.size].said.answer == Answer { topic: question.topic, style }
+      and @race.exchanges[was.exchanges.size].said.answer
+        == Answer { topic: question.topic(), style }
       and identical(@race.burrow, was.burrow)
   }
 

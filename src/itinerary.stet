@@ -10,16 +10,25 @@ const topics_for_player = 3
 // What he lets slip about an invention of the twin's, just before he checks it with the player.
 pub type Remark = hint | was(Mood) | was_not(Mood)
 
+// Small talk is dealt before the race. A question about a doubt comes of a bluff, and its answer is
+// an excuse.
+pub type About = chat(SmallTalk) | doubt(Doubt)
+
 pub data Question {
-  topic: Topic,
+  about: About,
   mood: Mood,
   // He asked it at the other end a lap ago.
   is_check: Bool = false,
   // He yawns at the answer, and won't check it.
   is_dull: Bool = false,
   remark: Remark? = none,
-  // The doubt that an excuse is to explain. Such a question comes of a bluff, and is never dealt.
-  explains: Doubt? = none,
+}
+
+pub fn Question.topic(self) -> Topic {
+  match @about {
+    :chat(chat) => :chat(chat)
+    :doubt(doubt) => :excuse(doubt.issue)
+  }
 }
 
 pub data Lap { end: End, questions: List<Question> }
@@ -35,17 +44,13 @@ table Round | has_dull_topic: Bool | first_clue: Clue | second_clue: Clue {
   closing   | false                | :other_mood      | :other_mood
 }
 
-pub spec fn is_small_talk(question: Question) -> Bool {
-  question.topic is :chat(_) and question.explains is none
-}
-
 // Whether a remark is true of a question that he asked a lap ago, having just changed his mood. A
 // mood that he denies is neither the one that he was in, nor the one that he had changed from.
 spec fn has_true_remark(check: Question, asked: [Question]) -> Bool {
   check.remark is none or any at in 1..asked.size {
     from = asked[at - 1].mood
     to = asked[at].mood
-    asked[at].topic == check.topic and from != to and match check.remark {
+    asked[at].about == check.about and from != to and match check.remark {
       some(:was(mood)) => mood == to
       some(:was_not(mood)) => mood != to and mood != from
       else => true
@@ -60,7 +65,7 @@ spec fn has_true_remarks(laps: [Lap]) -> Bool {
 }
 
 pub fn deal(edit rng: Rng) -> List<Lap> {
-  claim every lap in result { lap.questions.all(question => is_small_talk(question)) }
+  claim every lap in result { lap.questions.all(question => question.about is :chat(_)) }
   claim has_true_remarks(result)
 
   var deck = copy SmallTalk.all[..]
@@ -82,7 +87,7 @@ pub fn deal(edit rng: Rng) -> List<Lap> {
         for_player.all(check => has_true_remark(check, hers.questions))
       }
 
-      question = Question { topic: draw(edit deck), mood, is_dull: dull_at == at }
+      question = Question { about: draw(edit deck), mood, is_dull: dull_at == at }
       for_player.push(question)
       if not question.is_dull { for_twin.push(Question { ..question, is_check: true }) }
     }
@@ -92,7 +97,7 @@ pub fn deal(edit rng: Rng) -> List<Lap> {
 
       (next, avoided) = swing(mood, edit rng)
       mood = next
-      question = Question { topic: draw(edit deck), mood }
+      question = Question { about: draw(edit deck), mood }
       for_twin.push(question)
       checks_for_player.push(Question {
         ..question,
@@ -109,7 +114,7 @@ pub fn deal(edit rng: Rng) -> List<Lap> {
   laps
 }
 
-fn draw(edit deck: List<SmallTalk>) -> Topic {
+fn draw(edit deck: List<SmallTalk>) -> About {
   :chat(deck.pop() else panic("the rounds need more topics"))
 }
 

@@ -12,7 +12,8 @@ test "nine laps go from end to end, starting and finishing with the player" (see
 test "every topic is new exactly once" (seed: Int) {
   questions = dealt(seed).flat_map(lap => lap.questions)
   for chat in SmallTalk.all {
-    expect questions.count(question => question.topic == :chat(chat) and not question.is_check) == 1
+    expect questions.count(question => question.topic() == :chat(chat) and not question.is_check)
+      == 1
   }
 }
 
@@ -22,7 +23,7 @@ test "he checks all that was new a lap ago, unless he yawned at it" (seed: Int) 
     pending =
       laps[at - 1].questions.filter(question => not question.is_check and not question.is_dull)
     checks = laps[at].questions.filter(question => question.is_check)
-    expect checks.map(question => question.topic) == pending.map(question => question.topic)
+    expect checks.map(question => question.topic()) == pending.map(question => question.topic())
   }
 }
 
@@ -42,7 +43,8 @@ test "a remark about his mood is true, and leaves only one that he could have be
     earlier = laps[at - 1].questions
     for check in laps[at].questions {
       remark = check.remark else continue
-      asked = earlier.find_where(question => question.topic == check.topic) else panic("not asked")
+      asked =
+        earlier.find_where(question => question.topic() == check.topic()) else panic("not asked")
       match remark {
         :hint => {}
         :was(mood) => expect mood == earlier[asked].mood

@@ -151,7 +151,7 @@ pub fn issue_of(a: Answer, b: Answer) -> Issue {
 
 // A doubt on lap 1 is rare, unless the player looks for one.
 fn riskiest_style(race: Race, question: Question) -> Style {
-  answers = Style.all.map(style => Answer { topic: question.topic, style })
+  answers = Style.all.map(style => Answer { topic: question.topic(), style })
   answers.max_by(
     answer => (
       race.hare.heard.any(past => conflict(past.answer, answer)),
@@ -163,12 +163,12 @@ fn riskiest_style(race: Race, question: Question) -> Style {
 // Usually stays clear of all that the hare has heard, and says what the twin would.
 fn choose_style(race: Race, question: Question, edit rng: Rng) -> Style {
   if rng.below(6) == 0 { return Style.all[rng.below(3)] }
-  if race.exchange_about(question.topic, :bottom) is some(hers) { return hers.said.answer.style }
+  if race.exchange_about(question.topic(), :bottom) is some(hers) { return hers.said.answer.style }
 
   usual = race.twin.habit.style_for(question.mood)
   Style.all.min_by(
     style => (
-      race.hare.heard.any(past => conflict(past.answer, Answer { topic: question.topic, style })),
+      race.hare.heard.any(past => conflict(past.answer, Answer { topic: question.topic(), style })),
       style != usual,
     )
   ) else panic("there are three styles")

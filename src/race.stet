@@ -2,7 +2,7 @@
 import random
 import ./burrow { Burrow, Limit, Message }
 import ./hare { Doubt, End, Hare, Remembered, Retraction }
-import ./itinerary { Lap, Question, is_small_talk }
+import ./itinerary { Lap, Question }
 import ./talk { Answer, Style, Topic }
 import ./twin { Habit, Mood, Reason, Reply, Twin, follows_from }
 
@@ -56,7 +56,7 @@ pub type Race {
           Reply { answer: exchange.said.answer, reason },
           reached_twin(@exchanges[..at], @burrow.messages[..exchange.said.lap - 1]),
           @twin.habit,
-          exchange.question.topic,
+          exchange.question.topic(),
           exchange.question.mood,
         )
     }
@@ -73,21 +73,17 @@ pub type Race {
 
   // Each answer is to a question that was dealt for its lap, or is an excuse for one of his doubts.
   claim every exchange in @exchanges {
-    exchange.said.answer.topic == exchange.question.topic
+    exchange.said.answer.topic == exchange.question.topic()
       and exchange.said.lap <= @laps.size
-      and if is_small_talk(exchange.question) {
-        @laps[exchange.said.lap - 1].questions.has(exchange.question)
-      } else {
-        asks_about_a_doubt(exchange.question, @hare.doubts)
-      }
+      and may_ask(exchange.question, @laps[exchange.said.lap - 1], @hare.doubts)
   }
 
-  claim every lap in @laps { lap.questions.all(question => is_small_talk(question)) }
+  claim every lap in @laps { lap.questions.all(question => question.about is :chat(_)) }
 
   // She's asked for each excuse at most once.
   claim every at, exchange in @exchanges {
-    if exchange.said.end == :bottom and exchange.said.answer.is_excuse() {
-      not twin_was_asked(@exchanges[..at], exchange.question.topic)
+    if exchange.said.end == :bottom and exchange.question.about is :doubt(_) {
+      not twin_was_asked(@exchanges[..at], exchange.question.topic())
     }
   }
 
@@ -102,16 +98,21 @@ pub type Race {
     @laps == old @laps and @twin.habit == old @twin.habit and @burrow.limit == old @burrow.limit
   }
 
-spec fn asks_about_a_doubt(question: Question, doubts: [Doubt]) -> Bool {
-  question.explains is some(doubt)
-    and doubts.has(doubt)
-    and question.topic == :excuse(doubt.issue)
-    and not doubt.earlier.answer.is_excuse()
-    and not doubt.later.answer.is_excuse()
+// He asks the small talk that was dealt for the lap, or about a doubt of his that isn't over
+// excuses.
+spec fn may_ask(question: Question, lap: Lap, doubts: [Doubt]) -> Bool {
+  match question.about {
+    :chat(_) => lap.questions.has(question)
+    :doubt(doubt) => can_be_excused(doubt, doubts)
+  }
+}
+
+spec fn can_be_excused(doubt: Doubt, doubts: [Doubt]) -> Bool {
+  doubts.has(doubt) and not doubt.earlier.answer.is_excuse() and not doubt.later.answer.is_excuse()
 }
 
 spec fn twin_was_asked(exchanges: [Exchange], topic: Topic) -> Bool {
-  exchanges.any(exchange => exchange.question.topic == topic and exchange.said.end == :bottom)
+  exchanges.any(exchange => exchange.question.topic() == topic and exchange.said.end == :bottom)
 }
 
 spec fn reached_twin(exchanges: [Exchange], messages: [Message]) -> [Answer] {
@@ -123,7 +124,7 @@ spec fn reached_twin(exchanges: [Exchange], messages: [Message]) -> [Answer] {
 // he quotes against it.
 spec fn heard_by_twin(exchange: Exchange) -> [Answer] {
   if exchange.said.end != :bottom { return [] }
-  to_explain: [Answer] = if exchange.question.explains is some(doubt) {
+  to_explain: [Answer] = if exchange.question.about is :doubt(doubt) {
     [doubt.earlier.answer, doubt.later.answer]
   } else {
     []
@@ -152,25 +153,29 @@ pub proof fn her_excuse_is_sent_or_her_own(race: Race, at: Size) {
 
   spec hers = race.exchanges[at]
   spec sent = race.burrow.messages[..hers.said.lap - 1].flat_map(message => sent_to_twin(message))
-  claim if sent.any(fact => fact.topic == hers.question.topic) {
+  claim if sent.any(fact => fact.topic == hers.question.topic()) {
     sent.has(hers.said.answer)
   } else {
     hers.said.answer.style == race.twin.habit.style_for(hers.question.mood)
   }
 
   prove every past in race.exchanges[..at] {
-    heard_by_twin(past).all(fact => fact.topic != hers.question.topic)
+    heard_by_twin(past).all(fact => fact.topic != hers.question.topic())
   }
 
   known = reached_twin(race.exchanges[..at], race.burrow.messages[..hers.said.lap - 1])
   prove every fact: Answer {
-    if fact.topic == hers.question.topic { known.has(fact) == sent.has(fact) }
+    if fact.topic == hers.question.topic() { known.has(fact) == sent.has(fact) }
   }
 
   if hers.reason is some(reason) {
     reply = Reply { answer: hers.said.answer, reason }
     twin.excuse_is_known_or_usual(
-      reply, known, race.twin.habit, hers.question.topic, hers.question.mood,
+      reply,
+      known,
+      race.twin.habit,
+      hers.question.topic(),
+      hers.question.mood,
     )
   }
 }
@@ -226,33 +231,22 @@ pub fn Race.bluff(edit self, style: Style) -> Exchange {
 
   claim @exchanges == old @exchanges + [result]
   claim old @hare.standing().last() is some(doubt)
-    and result.question
-      == Question { topic: :excuse(doubt.issue), mood: old @parting_mood(@lap), explains: doubt }
+    and result.question == Question { about: :doubt(doubt), mood: old @parting_mood(@lap) }
   claim result.said.end == :top and result.said.answer.style == style
   claim result.said.lap == @lap and result.reason is none
   claim identical(@twin, old @twin) and identical(@burrow, old @burrow)
 
-  doubt = @latest_doubt()
-  question = Question { topic: :excuse(doubt.issue), mood: @parting_mood(@lap), explains: doubt }
+  question = Question { about: :doubt(@latest_doubt()), mood: @parting_mood(@lap) }
   @let_player_answer(question, style)
 }
 
 fn Race.let_player_answer(edit self, question: Question, style: Style) -> Exchange {
-  proved require @may_ask(question)
+  proved require @lap <= @laps.size and may_ask(question, @laps[@lap - 1], @hare.doubts)
 
-  said = Remembered { lap: @lap, end: :top, answer: Answer { topic: question.topic, style } }
+  said = Remembered { lap: @lap, end: :top, answer: Answer { topic: question.topic(), style } }
   exchange = Exchange { question, said, reason: none, doubt: @hare.listen(said) }
   @exchanges.push(exchange)
   exchange
-}
-
-spec fn Race.may_ask(self, question: Question) -> Bool {
-  @lap <= @laps.size
-    and if is_small_talk(question) {
-      @laps[@lap - 1].questions.has(question)
-    } else {
-      asks_about_a_doubt(question, @hare.doubts)
-    }
 }
 
 // Sends facts to the twin, and plays her whole lap. Returns the facts that she sends back, which
@@ -307,11 +301,13 @@ pub fn Race.send(edit self, facts: [Answer]) -> List<Answer> {
 // Asks about the player's excuse of a lap ago, until the twin has given hers.
 fn Race.excuse_to_check(self) -> Question? {
   claim if result is some(question) {
-    asks_about_a_doubt(question, @hare.doubts) and not twin_was_asked(@exchanges, question.topic)
+    question.about is :doubt(doubt)
+      and can_be_excused(doubt, @hare.doubts)
+      and not twin_was_asked(@exchanges, question.topic())
   }
 
   mine = try @excuse_on(@lap - 1)
-  if @exchange_about(mine.question.topic, :bottom) is not none { return none }
+  if @exchange_about(mine.question.topic(), :bottom) is not none { return none }
   Question { ..mine.question, is_check: true }
 }
 
@@ -330,8 +326,8 @@ fn Race.run_to_player(edit self) -> List<Answer> {
 }
 
 fn Race.let_twin_answer(edit self, question: Question) {
-  proved require @lap > 1 and @may_ask(question)
-  proved require is_small_talk(question) or not twin_was_asked(@exchanges, question.topic)
+  proved require 1 < @lap <= @laps.size and may_ask(question, @laps[@lap - 1], @hare.doubts)
+  proved require question.about is :chat(_) or not twin_was_asked(@exchanges, question.topic())
 
   claim @lap == old @lap and identical(@burrow, old @burrow)
   claim @exchanges.size == (old @exchanges).size + 1
@@ -342,18 +338,18 @@ fn Race.let_twin_answer(edit self, question: Question) {
     retraction.doubts_left == @hare.standing().size and @hare.explained.has(retraction.issue)
   }
 
-  reply = @twin.reply(question.topic, question.mood)
+  reply = @twin.reply(question.topic(), question.mood)
   spec known = reached_twin(@exchanges, @burrow.messages)
-  proof twin.same_facts_same_reply(reply, @twin, known, question.topic, question.mood)
+  proof twin.same_facts_same_reply(reply, @twin, known, question.topic(), question.mood)
 
   said = Remembered { lap: @lap, end: :bottom, answer: reply.answer }
   doubt = @hare.listen(said)
-  retraction = if question.topic is :excuse(issue) { @hare.relent(issue) } else { none }
+  retraction = if question.about is :doubt(quoted) { @hare.relent(quoted.issue) } else { none }
   exchange = Exchange { question, said, reason: reply.reason, doubt, retraction }
   @exchanges.push(exchange)
 
   // What he quoted in asking can't have swayed her, since an excuse takes no side.
-  if question.explains is some(quoted) {
+  if question.about is :doubt(quoted) {
     @twin.learn(quoted.earlier.answer)
     @twin.learn(quoted.later.answer)
   }
@@ -381,12 +377,14 @@ pub fn Race.shouts_on(self, lap: Int) -> List<Shout> {
 // The answers to the questions that were new on a lap.
 pub fn Race.inventions(self, lap: Int) -> List<Answer> {
   @exchanges_on(lap)
-    .filter(exchange => not exchange.question.is_check and not exchange.said.answer.is_excuse())
+    .filter(exchange => exchange.question.about is :chat(_) and not exchange.question.is_check)
     .map(exchange => exchange.said.answer)
 }
 
 pub fn Race.excuse_on(self, lap: Int) -> Exchange? {
-  @exchanges.first_where(exchange => exchange.said.lap == lap and exchange.said.answer.is_excuse())
+  @exchanges.first_where(
+    exchange => exchange.said.lap == lap and exchange.question.about is :doubt(_)
+  )
 }
 
 // What the player may send: this lap's inventions, and then its excuse.
@@ -398,7 +396,9 @@ pub fn Race.sendable(self) -> List<Answer> {
 
 // The hare asks about a topic at most once at each end.
 pub fn Race.exchange_about(self, topic: Topic, end: End) -> Exchange? {
-  @exchanges.first_where(exchange => exchange.question.topic == topic and exchange.said.end == end)
+  @exchanges.first_where(
+    exchange => exchange.question.topic() == topic and exchange.said.end == end
+  )
 }
 
 // The mood in which the hare leaves the player after a lap, and so reaches the twin.

@@ -12,7 +12,7 @@ fn harmless_style(topic: Topic) -> Style {
 
 fn at_first_burrow(seed: Int, limit: Limit) -> Race {
   var race = Race.new(seed, limit)
-  while race.turn() is :question(question) { _ = race.answer(harmless_style(question.topic)) }
+  while race.turn() is :question(question) { _ = race.answer(harmless_style(question.topic())) }
   race
 }
 
@@ -22,8 +22,8 @@ fn played_openly(seed: Int) -> Race {
   loop {
     match race.turn() {
       :question(question) => {
-        hers = received.first_where(fact => fact.topic == question.topic)
-        _ = race.answer(hers?.style else harmless_style(question.topic))
+        hers = received.first_where(fact => fact.topic == question.topic())
+        _ = race.answer(hers?.style else harmless_style(question.topic()))
       }
       :burrow => received = race.send(race.inventions(race.lap))
       :over(_) => return race
@@ -120,13 +120,13 @@ fn replay_from_her_side(race: Race) {
   for round, message in race.burrow.messages.filter(message => message.direction == :to_twin) {
     for fact in message.facts { alone.learn(fact) }
     for exchange in race.exchanges_on(2 * round + 2) {
-      if exchange.question.explains is some(doubt) {
+      if exchange.question.about is :doubt(doubt) {
         alone.learn(doubt.earlier.answer)
         alone.learn(doubt.later.answer)
       }
 
       expect exchange.said.answer
-        == alone.reply(exchange.question.topic, exchange.question.mood).answer
+        == alone.reply(exchange.question.topic(), exchange.question.mood).answer
       alone.learn(exchange.said.answer)
       if exchange.doubt is some(doubt) { alone.learn(doubt.earlier.answer) }
     }
@@ -154,14 +154,14 @@ test "he checks the excuse between the inventions and his new questions, in his 
   var race = after_bluffing(:cosy)
   _ = race.send([])
   asked = race.exchanges_on(4).map(exchange => exchange.question)
-  expect asked.map(question => question.topic) == [
+  expect asked.map(question => question.topic()) == [
     :chat(:breakfast),
     :chat(:first_word),
     :excuse(:matter(:marriage)),
     :chat(:motto),
     :chat(:legs),
   ]
-  expect asked[2].mood == :cross and asked[2].explains == race.hare.doubts[0]
+  expect asked[2].mood == :cross and asked[2].about == :doubt(race.hare.doubts[0])
   replay_from_her_side(race)
 }
 
@@ -226,8 +226,8 @@ test "her excuse is her habit's whichever one the player gave, unless they sent 
       _ = race.bluff(mine)
       while race.turn() is :question(question) {
         _ = race.answer(
-          race.exchange_about(question.topic, :bottom)?.said.answer.style
-            else harmless_style(question.topic)
+          race.exchange_about(question.topic(), :bottom)?.said.answer.style
+            else harmless_style(question.topic())
         )
       }
 

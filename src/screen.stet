@@ -101,7 +101,7 @@ pub fn question(edit page: Page, race: Race, question: Question) {
   }
 
   hare_says(edit page, dialogue.asking(question))
-  menu(edit page, question.topic)
+  menu(edit page, question.topic())
   if race.bluff_refusal() is none {
     page.add("You can type bluff to explain away his latest doubt.")
   }

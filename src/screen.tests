@@ -41,8 +41,8 @@ fn news_of_her_lap(step: Step, limit: Int) -> Text {
     if exchange.doubt is some(doubt) {
       news += " The hare's voice carries up the field. HARE: {dialogue.accusation(doubt)}"
       news += " That's a doubt."
-      if exchange.question.topic is :excuse(_) { news += " Your bluff has failed." }
-    } else if exchange.question.topic is :excuse(issue) {
+      if exchange.question.topic() is :excuse(_) { news += " Your bluff has failed." }
+    } else if exchange.question.topic() is :excuse(issue) {
       apology = dialogue.apology(Retraction { issue, doubts_left: doubts })
       news += " The hare's voice carries up the field. HARE: {apology}"
     }
@@ -90,7 +90,7 @@ test "an answer of hers is printed only in her reply, in a doubt, on a menu or a
     page = flowing(step.page.lines)
     for exchange in race.exchanges.filter(exchange => exchange.said.end == :bottom) {
       answer = exchange.said.answer
-      is_on_menu = race.turn() is :question(question) and question.topic == answer.topic
+      is_on_menu = race.turn() is :question(question) and question.topic() == answer.topic
       expect page.count(answer.line())
         == shown.count(fact => fact == answer) + if is_on_menu { 1 } else { 0 }
     }
@@ -115,10 +115,10 @@ fn expected_menu(answers: [Answer]) -> Text {
 // What he could truly say before he checks an answer of the twin's. If he denies a mood, the player
 // must be able to rule out the third, as the one that he had been in just before.
 fn true_remarks(race: Race, question: Question) -> List<Text> {
-  at = race.exchanges.find_where(exchange => exchange.question.topic == question.topic)
+  at = race.exchanges.find_where(exchange => exchange.question.topic() == question.topic())
     else panic("she answered a lap ago")
   hers = race.exchanges[at]
-  subject = question.topic.subject()
+  subject = question.topic().subject()
   moods = [hers.question.mood, race.exchanges[at - 1].question.mood]
   [denied] = Mood.all.filter(mood => not moods.has(mood)) else panic("his mood had changed")
   [
@@ -169,19 +169,20 @@ test "each question has its own menu, and each remark before one is true" {
   for step in sample(each(0..sample_count)).steps {
     race = step.game.race
     :question(question) = race.turn() else continue
-    var choices = expected_menu(Style.all.map(style => Answer { topic: question.topic, style }))
+    var choices = expected_menu(Style.all.map(style => Answer { topic: question.topic(), style }))
     if may_bluff(race) {
       choices += " You can type bluff to explain away his latest doubt."
     }
 
     printed = last_paragraph(step.page)
     if not question.is_check {
-      expect printed == "HARE: {question.topic.question()} {choices} Invent something. (1, 2 or 3)"
+      expect printed
+        == "HARE: {question.topic().question()} {choices} Invent something. (1, 2 or 3)"
       continue
     }
 
     expect printed.ends_with(
-      "{question.topic.question()} {choices} What did Bramble say? (1, 2 or 3)"
+      "{question.topic().question()} {choices} What did Bramble say? (1, 2 or 3)"
     )
     remark = printed.cut_text(" HARE: {dialogue.asking(question)}").0
     if question.remark is none {

@@ -20,10 +20,10 @@ pub fn show(race: Race, edit page: Page) {
   add_columns(edit page, ["YOU, AT THE TOP"], ["BRAMBLE, AT THE BOTTOM"])
   var asked = race.exchanges.map(exchange => (exchange.said.lap, exchange.question))
   if race.turn() is :question(waiting) { asked.push((race.lap, waiting)) }
-  asked.sort_by(((lap, question)) => (lap, question.explains is not none))
+  asked.sort_by(((lap, question)) => (lap, question.about is :doubt(_)))
   for (_, question) in asked.filter(((_, question)) => not question.is_check) {
-    left = column(race, question.topic, :top)
-    right = column(race, question.topic, :bottom)
+    left = column(race, question.topic(), :top)
+    right = column(race, question.topic(), :bottom)
     page.add("-".repeat(column_width) + "-+-" + "-".repeat(column_width))
     add_columns(edit page, left.question, right.question)
     add_columns(edit page, left.answer, right.answer)
@@ -39,7 +39,7 @@ fn add_columns(edit page: Page, left: [Text], right: [Text]) {
 }
 
 fn column(race: Race, topic: Topic, end: End) -> Column {
-  if end == :top and race.turn() is :question(waiting) and waiting.topic == topic {
+  if end == :top and race.turn() is :question(waiting) and waiting.topic() == topic {
     return Column { question: asking(race, race.lap, waiting), answer: ["(Never answered.)"] }
   }
 
@@ -57,7 +57,7 @@ fn asking(race: Race, lap: Int, question: Question) -> List<Text> {
   var lines: List<Text> = ["(Lap {lap})"]
 
   // The player volunteers an excuse, and only the twin is asked for one.
-  if question.explains is some(doubt) and not question.is_check {
+  if question.about is :doubt(doubt) and not question.is_check {
     return lines + speech("", "(You bluff about {doubt.issue.subject()}.)")
   }
 

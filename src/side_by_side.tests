@@ -10,7 +10,7 @@ fn played(seed: Int, turns: Int, style: Style, is_careful: Bool) -> Race {
   for _ in 0..turns {
     match race.turn() {
       :question(question) => {
-        hers = if is_careful { race.exchange_about(question.topic, :bottom) } else { none }
+        hers = if is_careful { race.exchange_about(question.topic(), :bottom) } else { none }
         _ = race.answer(hers?.said.answer.style else style)
       }
       :burrow => _ = race.send(race.inventions(race.lap))
@@ -51,7 +51,7 @@ fn expect_conversation(column: [Text], race: Race, end: End) {
   for exchange in race.exchanges.filter(exchange => exchange.said.end == end) {
     remarks = [dialogue.remark(race, exchange.question)].filter_map(remark => remark)
     speeches: List<Text> = [
-      exchange.question.topic.question(),
+      exchange.question.topic().question(),
       exchange.said.answer.line(),
       dialogue.reaction(race, exchange),
     ]
@@ -76,7 +76,7 @@ test "the two answers to a question face each other" {
 
 fn expected_question(race: Race, lap: Int, question: Question) -> Text {
   var text: Text = "(Lap {lap})"
-  if question.topic is :excuse(issue) and lap % 2 == 1 {
+  if question.topic() is :excuse(issue) and lap % 2 == 1 {
     return "{text} (You bluff about {issue.subject()}.)"
   }
 
@@ -89,7 +89,7 @@ fn expected_cell(race: Race, topic: Topic, end: End) -> Text {
   exchange = race.exchanges.first_where(
     past => past.said.answer.topic == topic and past.said.end == end
   ) else {
-    if race.turn() is :question(waiting) and waiting.topic == topic and end == :top {
+    if race.turn() is :question(waiting) and waiting.topic() == topic and end == :top {
       return "{expected_question(race, race.lap, waiting)} (Never answered.)"
     }
 
@@ -120,7 +120,7 @@ test "the record has each topic once, with the true lap and reason, wherever the
       var on_lap =
         game.race.hare.heard.filter(said => said.lap == lap).map(said => said.answer.topic)
       if lap == game.race.lap and game.race.turn() is :question(waiting) {
-        on_lap.push(waiting.topic)
+        on_lap.push(waiting.topic())
       }
 
       for topic in on_lap.filter(topic => topic is :chat(_)) + on_lap { topics.push_unique(topic) }
