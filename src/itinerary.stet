@@ -1,7 +1,7 @@
 // The small talk that the hare will make on each lap, and in what mood. It's all dealt before the
 // race, so nothing that the player says can reach the twin through these questions.
 import random { Rng }
-import ./hare { Doubt, End }
+import ./hare { Doubt }
 import ./talk { SmallTalk, Topic }
 import ./twin { Mood }
 
@@ -31,7 +31,8 @@ pub fn Question.topic(self) -> Topic {
   }
 }
 
-pub data Lap { end: End, questions: List<Question> }
+// The laps go to the player and the twin in turn, starting with the player.
+pub data Lap { questions: List<Question> }
 
 type Clue = hint | mood | other_mood | silence
 
@@ -106,11 +107,11 @@ pub fn deal(edit rng: Rng) -> List<Lap> {
       })
     }
 
-    laps.push(Lap { end: :top, questions: for_player })
-    laps.push(Lap { end: :bottom, questions: for_twin })
+    laps.push(Lap { questions: for_player })
+    laps.push(Lap { questions: for_twin })
   }
 
-  laps.push(Lap { end: :top, questions: checks_for_player })
+  laps.push(Lap { questions: checks_for_player })
   laps
 }
 

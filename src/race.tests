@@ -92,6 +92,15 @@ test "twins who share everything are never doubted" (seed: Int) {
   expect race.turn() == :over(:hare_drops) and race.hare.doubts.is_empty()
 }
 
+test "the laps go from end to end, starting and finishing with the player" (seed: Int) {
+  race = played_openly(seed)
+  for lap in 1..=9 {
+    end: End = if lap % 2 == 1 { :top } else { :bottom }
+    expect race.exchanges_on(lap).map(exchange => (exchange.said.end, exchange.question))
+      == race.laps[lap - 1].questions.map(question => (end, question))
+  }
+}
+
 test "a race ends at the third doubt, or else after nine laps" (seed: Int, choices: List<u8>) {
   race = if each(true, false) { played(seed, 2, choices) } else { played_openly(seed) }
   expect race.hare.doubts == race.exchanges.filter_map(exchange => exchange.doubt)
