@@ -1,4 +1,8 @@
-// One race, with no words of its own: whose turn it is, and who hears what.
+// One race, with no words of its own: whose turn it is, and who hears what. The moves are
+// `answer`, `bluff` and `send`. After them come the steps that they take, then what can be asked of
+// a race, and last the terms of its claims.
+part race_lemmas
+
 import random
 import ./burrow { Burrow, Limit, Message }
 import ./hare { Doubt, End, Hare, Remembered, Retraction }
@@ -98,88 +102,6 @@ pub type Race {
     @laps == old @laps and @twin.habit == old @twin.habit and @burrow.limit == old @burrow.limit
   }
 
-// He asks the small talk that was dealt for the lap, or about a doubt of his that isn't over
-// excuses.
-spec fn may_ask(question: Question, lap: Lap, doubts: [Doubt]) -> Bool {
-  match question.about {
-    :chat(_) => lap.questions.has(question)
-    :doubt(doubt) => can_be_excused(doubt, doubts)
-  }
-}
-
-spec fn can_be_excused(doubt: Doubt, doubts: [Doubt]) -> Bool {
-  doubts.has(doubt) and not doubt.earlier.answer.is_excuse() and not doubt.later.answer.is_excuse()
-}
-
-spec fn twin_was_asked(exchanges: [Exchange], topic: Topic) -> Bool {
-  exchanges.any(exchange => exchange.question.topic() == topic and exchange.said.end == :bottom)
-}
-
-spec fn reached_twin(exchanges: [Exchange], messages: [Message]) -> [Answer] {
-  exchanges.flat_map(exchange => heard_by_twin(exchange))
-    + messages.flat_map(message => sent_to_twin(message))
-}
-
-// She hears both answers of a doubt that she's asked to explain, her own answer, and the one that
-// he quotes against it.
-spec fn heard_by_twin(exchange: Exchange) -> [Answer] {
-  if exchange.said.end != :bottom { return [] }
-  to_explain: [Answer] = if exchange.question.about is :doubt(doubt) {
-    [doubt.earlier.answer, doubt.later.answer]
-  } else {
-    []
-  }
-
-  against: [Answer] = if exchange.doubt is some(doubt) { [doubt.earlier.answer] } else { [] }
-  to_explain + [exchange.said.answer] + against
-}
-
-proof fn one_more_exchange(exchanges: [Exchange], exchange: Exchange, messages: [Message]) {
-  claim every fact: Answer {
-    reached_twin(exchanges + [exchange], messages).has(fact)
-      == (reached_twin(exchanges, messages).has(fact) or heard_by_twin(exchange).has(fact))
-  }
-}
-
-spec fn sent_to_twin(message: Message) -> [Answer] {
-  if message.direction == :to_twin { message.facts } else { [] }
-}
-
-// Her excuse is one that had been sent to her, or else it's her habit's. So nothing else that the
-// player said can sway it, however it reached her.
-pub proof fn her_excuse_is_sent_or_her_own(race: Race, at: Size) {
-  require at < race.exchanges.size
-  require race.exchanges[at].said.end == :bottom and race.exchanges[at].said.answer.is_excuse()
-
-  spec hers = race.exchanges[at]
-  spec sent = race.burrow.messages[..hers.said.lap - 1].flat_map(message => sent_to_twin(message))
-  claim if sent.any(fact => fact.topic == hers.question.topic()) {
-    sent.has(hers.said.answer)
-  } else {
-    hers.said.answer.style == race.twin.habit.style_for(hers.question.mood)
-  }
-
-  prove every past in race.exchanges[..at] {
-    heard_by_twin(past).all(fact => fact.topic != hers.question.topic())
-  }
-
-  known = reached_twin(race.exchanges[..at], race.burrow.messages[..hers.said.lap - 1])
-  prove every fact: Answer {
-    if fact.topic == hers.question.topic() { known.has(fact) == sent.has(fact) }
-  }
-
-  if hers.reason is some(reason) {
-    reply = Reply { answer: hers.said.answer, reason }
-    twin.excuse_is_known_or_usual(
-      reply,
-      known,
-      race.twin.habit,
-      hers.question.topic(),
-      hers.question.mood,
-    )
-  }
-}
-
 pub fn Race.new(seed: Int, limit: Limit) -> Race {
   claim result.burrow.limit == limit
   claim result.exchanges.is_empty() and result.burrow.messages.is_empty()
@@ -213,18 +135,6 @@ pub fn Race.answer(edit self, style: Style) -> Exchange {
   @let_player_answer(question, style)
 }
 
-// The reasons that will last longest come first.
-pub fn Race.bluff_refusal(self) -> Refusal? {
-  if @hare.doubts.any(doubt => doubt.is_over_excuses()) { return :bluff_failed }
-  if @lap == @laps.size { return :last_lap }
-  if @turn() is not :question(_) { return :no_question }
-  if @excuse_on(@lap) is not none { return :already_bluffed }
-  if @hare.standing().is_empty() { :no_doubt } else { none }
-}
-
-// The doubt that a bluff would take on.
-pub fn Race.latest_doubt(self) -> Doubt { @hare.standing().last() else panic("no doubt stands") }
-
 // Gives the player's excuse for the latest doubt. The question that was waiting still is.
 pub fn Race.bluff(edit self, style: Style) -> Exchange {
   proved require @bluff_refusal() is none
@@ -238,15 +148,6 @@ pub fn Race.bluff(edit self, style: Style) -> Exchange {
 
   question = Question { about: :doubt(@latest_doubt()), mood: @parting_mood(@lap) }
   @let_player_answer(question, style)
-}
-
-fn Race.let_player_answer(edit self, question: Question, style: Style) -> Exchange {
-  proved require @lap <= @laps.size and may_ask(question, @laps[@lap - 1], @hare.doubts)
-
-  said = Remembered { lap: @lap, end: :top, answer: Answer { topic: question.topic(), style } }
-  exchange = Exchange { question, said, reason: none, doubt: @hare.listen(said) }
-  @exchanges.push(exchange)
-  exchange
 }
 
 // Sends facts to the twin, and plays her whole lap. Returns the facts that she sends back, which
@@ -296,6 +197,15 @@ pub fn Race.send(edit self, facts: [Answer]) -> List<Answer> {
   }
 
   if @hare.is_sure() { [] } else { @run_to_player() }
+}
+
+fn Race.let_player_answer(edit self, question: Question, style: Style) -> Exchange {
+  proved require @lap <= @laps.size and may_ask(question, @laps[@lap - 1], @hare.doubts)
+
+  said = Remembered { lap: @lap, end: :top, answer: Answer { topic: question.topic(), style } }
+  exchange = Exchange { question, said, reason: none, doubt: @hare.listen(said) }
+  @exchanges.push(exchange)
+  exchange
 }
 
 // Asks about the player's excuse of a lap ago, until the twin has given hers.
@@ -360,6 +270,18 @@ fn Race.let_twin_answer(edit self, question: Question) {
   proof one_more_exchange(old @exchanges, exchange, @burrow.messages)
 }
 
+// The reasons that will last longest come first.
+pub fn Race.bluff_refusal(self) -> Refusal? {
+  if @hare.doubts.any(doubt => doubt.is_over_excuses()) { return :bluff_failed }
+  if @lap == @laps.size { return :last_lap }
+  if @turn() is not :question(_) { return :no_question }
+  if @excuse_on(@lap) is not none { return :already_bluffed }
+  if @hare.standing().is_empty() { :no_doubt } else { none }
+}
+
+// The doubt that a bluff would take on.
+pub fn Race.latest_doubt(self) -> Doubt { @hare.standing().last() else panic("no doubt stands") }
+
 fn Race.exchanges_on(self, lap: Int) -> List<Exchange> {
   @exchanges.filter(exchange => exchange.said.lap == lap)
 }
@@ -403,3 +325,43 @@ pub fn Race.exchange_about(self, topic: Topic, end: End) -> Exchange? {
 
 // The mood in which the hare leaves the player after a lap, and so reaches the twin.
 pub fn Race.parting_mood(self, lap: Int) -> Mood { @laps[lap].questions[0].mood }
+
+// He asks the small talk that was dealt for the lap, or about a doubt of his that isn't over
+// excuses.
+spec fn may_ask(question: Question, lap: Lap, doubts: [Doubt]) -> Bool {
+  match question.about {
+    :chat(_) => lap.questions.has(question)
+    :doubt(doubt) => can_be_excused(doubt, doubts)
+  }
+}
+
+spec fn can_be_excused(doubt: Doubt, doubts: [Doubt]) -> Bool {
+  doubts.has(doubt) and not doubt.earlier.answer.is_excuse() and not doubt.later.answer.is_excuse()
+}
+
+spec fn twin_was_asked(exchanges: [Exchange], topic: Topic) -> Bool {
+  exchanges.any(exchange => exchange.question.topic() == topic and exchange.said.end == :bottom)
+}
+
+spec fn reached_twin(exchanges: [Exchange], messages: [Message]) -> [Answer] {
+  exchanges.flat_map(exchange => heard_by_twin(exchange))
+    + messages.flat_map(message => sent_to_twin(message))
+}
+
+// She hears both answers of a doubt that she's asked to explain, her own answer, and the one that
+// he quotes against it.
+spec fn heard_by_twin(exchange: Exchange) -> [Answer] {
+  if exchange.said.end != :bottom { return [] }
+  to_explain: [Answer] = if exchange.question.about is :doubt(doubt) {
+    [doubt.earlier.answer, doubt.later.answer]
+  } else {
+    []
+  }
+
+  against: [Answer] = if exchange.doubt is some(doubt) { [doubt.earlier.answer] } else { [] }
+  to_explain + [exchange.said.answer] + against
+}
+
+spec fn sent_to_twin(message: Message) -> [Answer] {
+  if message.direction == :to_twin { message.facts } else { [] }
+}
