@@ -150,15 +150,14 @@ pub fn Race.bluff(edit self, style: Style) -> Exchange {
   @let_player_answer(question, style)
 }
 
-// Sends facts to the twin, and plays her whole lap. Returns the facts that she sends back, which
-// are her inventions, latest first.
+// Sends facts to the twin, and waits while he visits her. Returns the facts that she sends back,
+// which are her inventions, latest first.
 pub fn Race.send(edit self, facts: [Answer]) -> List<Answer> {
   require @turn() is :burrow
 
   claim fails == (facts.size > @burrow.limit)
   claim if fails { identical(self, old self) }
   claim if succeeds { facts.size + result.size <= @burrow.limit }
-  claim @burrow.limit == old @burrow.limit
 
   // Just these facts go to her, and just the result comes back, unless the race ends at her end.
   spec sent = old @burrow.messages + [Message { direction: :to_twin, facts }]
@@ -186,16 +185,7 @@ pub fn Race.send(edit self, facts: [Answer]) -> List<Answer> {
   }
 
   @run_to_twin(facts)
-  while @turn() is :question(question) {
-    // He checks an excuse after the player's inventions, and before his new questions.
-    if not question.is_check and @excuse_to_check() is some(check) {
-      @let_twin_answer(check)
-    } else {
-      @answered += 1
-      @let_twin_answer(question)
-    }
-  }
-
+  @play_twins_lap()
   if @hare.is_sure() { [] } else { @run_to_player() }
 }
 
@@ -208,7 +198,37 @@ fn Race.let_player_answer(edit self, question: Question, style: Style) -> Exchan
   exchange
 }
 
-// Asks about the player's excuse of a lap ago, until the twin has given hers.
+fn Race.run_to_twin(edit self, facts: [Answer]) {
+  @burrow.send(facts)
+  for fact in facts { @twin.learn(fact) }
+  @lap += 1
+  @answered = 0
+}
+
+// He checks the player's inventions, then any excuse, and then asks his new questions. He stops as
+// soon as he's sure, even if the excuse would have saved the race.
+fn Race.play_twins_lap(edit self) {
+  proved require @lap > 1
+
+  // `send` says this too, but its proof needs it here.
+  claim @lap == old @lap and identical(@burrow, old @burrow)
+  claim every exchange in @exchanges[(old @exchanges).size..] {
+    exchange.said.end == :bottom and exchange.said.lap == @lap
+  }
+
+  while @turn() is :question(question) and question.is_check {
+    @answered += 1
+    @let_twin_answer(question)
+  }
+
+  if not @hare.is_sure() and @excuse_to_check() is some(check) { @let_twin_answer(check) }
+  while @turn() is :question(question) {
+    @answered += 1
+    @let_twin_answer(question)
+  }
+}
+
+// The question that checks the player's excuse of a lap ago, unless she has already been asked it.
 fn Race.excuse_to_check(self) -> Question? {
   claim if result is some(question) {
     question.about is :doubt(doubt)
@@ -219,20 +239,6 @@ fn Race.excuse_to_check(self) -> Question? {
   mine = try @excuse_on(@lap - 1)
   if @exchange_about(mine.question.topic(), :bottom) is not none { return none }
   Question { ..mine.question, is_check: true }
-}
-
-fn Race.run_to_twin(edit self, facts: [Answer]) {
-  @burrow.send(facts)
-  for fact in facts { @twin.learn(fact) }
-  @lap += 1
-  @answered = 0
-}
-
-fn Race.run_to_player(edit self) -> List<Answer> {
-  reply = @burrow.reply(@inventions(@lap).reversed())
-  @lap += 1
-  @answered = 0
-  reply
 }
 
 fn Race.let_twin_answer(edit self, question: Question) {
@@ -268,6 +274,13 @@ fn Race.let_twin_answer(edit self, question: Question) {
   if doubt is some(raised) { @twin.learn(raised.earlier.answer) }
   prove @twin.knows == old @twin.knows + heard_by_twin(exchange)
   proof one_more_exchange(old @exchanges, exchange, @burrow.messages)
+}
+
+fn Race.run_to_player(edit self) -> List<Answer> {
+  reply = @burrow.reply(@inventions(@lap).reversed())
+  @lap += 1
+  @answered = 0
+  reply
 }
 
 // The reasons that will last longest come first.
