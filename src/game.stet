@@ -1,11 +1,11 @@
 // Turns each line that the player types into a move in the race, and the lines to print.
-import ./burrow { Limit, Message, TooManyFacts }
+import ./burrow { Limit, TooManyFacts }
 import ./page { Page }
 import ./race { Race }
 import ./screen
 import ./side_by_side
 import ./story
-import ./talk { Answer }
+import ./talk { Answer, Style }
 import ./typing
 
 pub type Game {
@@ -47,6 +47,26 @@ pub fn Game.opening(self) -> Page {
 }
 
 pub fn Game.respond(edit self, typed: Str) -> Page {
+  spec words = typed.trim().lower_ascii()
+
+  // A line that's read as a move is played as just that, and any other leaves the race as it was.
+  claim if move_in(words, old self) is some(move) {
+    is_played(move, old @race, @race)
+  } else {
+    identical(@race, old @race)
+  }
+
+  // "quit" alone ends the game early.
+  claim if (old @race).turn() is not :over(_) { @is_over == (old @is_over or words == "quit") }
+
+  // The excuses are offered when the player asks and may bluff, until they choose one or back out.
+  claim @is_choosing_excuse
+    == if old @is_choosing_excuse {
+      words != "none" and move_in(words, old self) is none
+    } else {
+      words == "bluff" and (old @race).bluff_refusal() is none
+    }
+
   // Only this lap's inventions and excuse can be sent.
   claim before Race.send(race, facts) { facts.all(fact => race.sendable().has(fact)) }
 
@@ -54,67 +74,10 @@ pub fn Game.respond(edit self, typed: Str) -> Page {
   // more facts than the limit.
   claim screen.twins_lap.calls.size <= 1
   claim before screen.twins_lap(_, sent, reply, _) {
-    last Race.send(_, facts) returned carried and sent == facts and reply == carried
-  }
-
-  claim before screen.twins_lap(_, sent, reply, _) {
-    sent.size + reply.size <= old @race.burrow.limit
-  }
-
-  // A line that's refused leaves the race as it was, and "quit" alone ends the game early.
-  spec words = typed.trim().lower_ascii()
-  spec was = old @race
-  claim if was.turn() is :question(_) and typing.parse_style(words) is none {
-    identical(@race, was)
-  }
-
-  claim if was.turn() is :burrow {
-    identical(@race, was)
-      or (typing.parse_facts(words, was.sendable()) is some(facts)
-        and facts.size <= was.burrow.limit)
-  }
-
-  claim if was.turn() is not :over(_) { @is_over == (old @is_over or words == "quit") }
-
-  spec is_command = words is "quit" | "story" | "help" | "?" | "bluff"
-  claim if is_command or was.turn() is :over(_) { identical(@race, was) }
-
-  // The excuses are offered when the player asks and may bluff, until they choose one or back out.
-  claim if not old @is_choosing_excuse {
-    @is_choosing_excuse == (words == "bluff" and was.bluff_refusal() is none)
-  }
-
-  claim if old @is_choosing_excuse {
-    @is_choosing_excuse == (is_command or (words != "none" and typing.parse_style(words) is none))
-  }
-
-  // A line that's read as an excuse, an answer or facts that fit is taken as that and nothing more.
-  claim if not is_command and old @is_choosing_excuse and typing.parse_style(words) is some(style) {
-    @race.exchanges.size == was.exchanges.size + 1
-      and was.hare.standing().last() is some(doubt)
-      and @race.exchanges[was.exchanges.size].said.answer
-        == Answer { topic: :excuse(doubt.issue), style }
-      and identical(@race.burrow, was.burrow)
-  }
-
-  claim if not is_command
-      and not old @is_choosing_excuse
-      and was.turn() is :question(question)
-      and typing.parse_style(words) is some(style) {
-    @race.exchanges.size == was.exchanges.size + 1
-      and @race.exchanges[was.exchanges.size].said.answer
-        == Answer { topic: question.topic(), style }
-      and identical(@race.burrow, was.burrow)
-  }
-
-  claim if not is_command
-      and was.turn() is :burrow
-      and typing.parse_facts(words, was.sendable()) is some(facts)
-      and facts.size <= was.burrow.limit {
-    @race.burrow.messages.get(was.burrow.messages.size) == Message { direction: :to_twin, facts }
-      and @race.exchanges[was.exchanges.size..].all(
-        exchange => exchange.said.end == :bottom and exchange.said.lap == was.lap + 1
-      )
+    last Race.send(_, facts) returned carried
+      and sent == facts
+      and reply == carried
+      and sent.size + reply.size <= old @race.burrow.limit
   }
 
   var page = Page.new()
@@ -210,4 +173,45 @@ fn Game.prompt(self, edit page: Page) {
       page.paragraph("Press Enter to see both conversations side by side.")
     }
   }
+}
+
+// What a line can do to the race. The rest of this file is for the claims of `respond`.
+spec type Move = answer(Style) | excuse(Style) | message(List<Answer>)
+
+// The move that a line is read as, if any.
+spec fn move_in(words: Str, game: Game) -> Move? {
+  if words is "quit" | "story" | "help" | "?" | "bluff" { return none }
+  match game.race.turn() {
+    :question(_) if game.is_choosing_excuse => :excuse(try typing.parse_style(words))
+    :question(_) => :answer(try typing.parse_style(words))
+    :burrow => {
+      facts = try typing.parse_facts(words, game.race.sendable())
+      if facts.size <= game.race.burrow.limit { :message(facts) } else { none }
+    }
+    :over(_) => none
+  }
+}
+
+// Whether the race has gone on by this move, and by nothing more than the twin's lap that it
+// brings.
+spec fn is_played(move: Move, before: Race, after: Race) -> Bool {
+  match move {
+    :answer(style) => before.turn() is :question(question)
+      and has_one_more_answer(before, after, Answer { topic: question.topic(), style })
+    :excuse(style) => before.hare.standing().last() is some(doubt)
+      and has_one_more_answer(before, after, Answer { topic: :excuse(doubt.issue), style })
+    :message(facts) => after.burrow.messages.get(before.burrow.messages.size) is some(message)
+      and message.direction == :to_twin
+      and message.facts == facts
+      and before.exchanges.size <= after.exchanges.size
+      and after.exchanges[before.exchanges.size..].all(
+        exchange => exchange.said.end == :bottom and exchange.said.lap == before.lap + 1
+      )
+  }
+}
+
+spec fn has_one_more_answer(before: Race, after: Race, answer: Answer) -> Bool {
+  after.exchanges.size == before.exchanges.size + 1
+    and after.exchanges[before.exchanges.size].said.answer == answer
+    and identical(after.burrow, before.burrow)
 }
