@@ -62,6 +62,7 @@ pub fn sum_up(race: Race, listed: [Answer]) -> List<Slip> {
 
 // The sides that the answers take on a matter, with the one that they take first coming first.
 fn sides_taken(matter: Matter, answers: [Answer]) -> List<Side> {
+  // The proof of `sum_up` needs these two.
   claim every side in result {
     side.stance.matter() == matter
       and not side.answers.is_empty()

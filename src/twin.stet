@@ -99,21 +99,8 @@ pub proof fn excuse_is_known_or_usual(
 
 spec fn steps_round_menu(from: Style, to: Style) -> Int { (Int(to) - Int(from) + 3) % 3 }
 
+// She gives an answer that she knows, or else follows her habit as far as what she knows allows.
 pub fn Twin.reply(self, topic: Topic, mood: Mood) -> Reply {
-  claim result.answer.topic == topic
-
-  // If she knows an answer to the question, she gives it.
-  claim if @knows.any(fact => fact.topic == topic) { @knows.has(result.answer) }
-
-  // Otherwise she follows her habit, unless she knows that it would conflict.
-  spec usual = Answer { topic, style: @habit.style_for(mood) }
-  claim if @knows.all(fact => fact.topic != topic and not conflict(fact, usual)) {
-    result.answer == usual
-  }
-
-  // She never makes up something that conflicts with what she knows.
-  claim @knows.has(result.answer) or @knows.all(fact => not conflict(fact, result.answer))
-
   claim follows_from(result, @knows, @habit, topic, mood)
 
   if @knows.first_where(fact => fact.topic == topic) is some(known) {
