@@ -148,6 +148,20 @@ test "a race that's won exits with 0, whatever line brings the record" with scen
   })
 }
 
+const readme: [u8] = embed "../README.md"
+
+test "the example in README.md runs as shown" with scenarios {
+  example = readme.utf8()?.cut_text("## An example").1?.cut_text("\n## ").0
+    else panic("README.md has an example")
+  shown = example.lines().filter_map(line => line.strip_prefix("    ").map(rest => "{rest}"))
+  for step in ["Run `tmp/main --seed 7`", "Type `2`", "Type `1`"] { expect example.contains(step) }
+  expect shown.has("That's a doubt.")
+  with_game(() => {
+    printed = run_command("--seed 7", input: "2\n1\n").stdout
+    expect printed.replace("\n\n", "\n").contains(shown.join("\n"))
+  })
+}
+
 test "--help names the options, and starts no race" with scenarios {
   with_game(() => {
     run = run_command("--help")
