@@ -49,3 +49,7 @@ pub fn Burrow.reply(edit self, offered: [Answer]) -> List<Answer> {
 pub fn Burrow.carried(self, direction: Direction) -> List<Answer> {
   @messages.filter(message => message.direction == direction).flat_map(message => message.facts)
 }
+
+pub fn Burrow.has_carried(self, direction: Direction, fact: Answer) -> Bool {
+  @messages.any(message => message.direction == direction and message.facts.has(fact))
+}

@@ -46,10 +46,10 @@ fn known_to_player(race: Race) -> List<Answer> {
 fn label(race: Race, fact: Answer) -> Str {
   if race.exchange_about(fact.topic, :top) is some(own) and own.said.answer == fact {
     if own.question.is_check { return "checked" }
-    return if race.burrow.carried(:to_twin).has(fact) { "sent" } else { "not sent" }
+    return if race.burrow.has_carried(:to_twin, fact) { "sent" } else { "not sent" }
   }
 
-  if race.burrow.carried(:from_twin).has(fact) { "from her" } else { "quoted" }
+  if race.burrow.has_carried(:from_twin, fact) { "from her" } else { "quoted" }
 }
 
 pub fn show(edit page: Page, race: Race) {
