@@ -164,4 +164,4 @@ too. He's tested to meet all 135 answers and excuses with the retorts that are w
 only a reader can say that a retort or an excuse fits, or is funny.
 
 Indexes and lookups, such as finding the answer that a hint is about, are checked at run time. So is
-the rule that an answer or a message comes only on its turn.
+the rule that an answer comes only on its turn.

@@ -146,6 +146,8 @@ fn Game.choose_excuse(edit self, line: Str, edit page: Page) {
 }
 
 fn Game.send(edit self, line: Str, edit page: Page) {
+  proved require @race.turn() is :burrow
+
   her_lap = @race.lap + 1
   facts = typing.parse_facts(line, @race.sendable()) else {
     page.paragraph(

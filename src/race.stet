@@ -153,7 +153,7 @@ pub fn Race.bluff(edit self, style: Style) -> Exchange {
 // Sends facts to the twin, and waits while he visits her. Returns the facts that she sends back,
 // which are her inventions, latest first.
 pub fn Race.send(edit self, facts: [Answer]) -> List<Answer> {
-  require @turn() is :burrow
+  proved require @turn() is :burrow
 
   claim fails == (facts.size > @burrow.limit)
   claim if fails { identical(self, old self) }
