@@ -4,13 +4,20 @@ import ./race { Race }
 import ./summary
 import ./talk { Answer }
 
-// Whether the player gave this answer, was sent it, or has heard the hare quote it.
 spec fn reached_player(race: Race, fact: Answer) -> Bool {
+  player_gave(race, fact) or twin_sent(race, fact) or hare_quoted(race, fact)
+}
+
+spec fn player_gave(race: Race, fact: Answer) -> Bool {
   race.exchanges.any(exchange => exchange.said.end == :top and exchange.said.answer == fact)
-    or race.burrow.messages.any(
-      message => message.direction == :from_twin and message.facts.has(fact)
-    )
-    or race.hare.doubts.any(doubt => doubt.earlier.answer == fact or doubt.later.answer == fact)
+}
+
+spec fn twin_sent(race: Race, fact: Answer) -> Bool {
+  race.burrow.messages.any(message => message.direction == :from_twin and message.facts.has(fact))
+}
+
+spec fn hare_quoted(race: Race, fact: Answer) -> Bool {
+  race.hare.doubts.any(doubt => doubt.earlier.answer == fact or doubt.later.answer == fact)
 }
 
 // The player's own answers, then her replies, then what the hare has quoted, each just once.
@@ -23,22 +30,10 @@ fn known_to_player(race: Race) -> List<Answer> {
     .map(exchange => exchange.said.answer)
   replies = race.burrow.carried(:from_twin)
   quoted = race.hare.doubts.flat_map(doubt => [doubt.earlier.answer, doubt.later.answer])
-  prove every fact: Answer {
-    own.has(fact)
-      == race.exchanges.any(exchange => exchange.said.end == :top and exchange.said.answer == fact)
-  }
 
-  prove every fact: Answer {
-    replies.has(fact) == race.burrow.messages.any(
-      message => message.direction == :from_twin and message.facts.has(fact)
-    )
-  }
-
-  prove every fact: Answer {
-    quoted.has(fact)
-      == race.hare.doubts.any(doubt => doubt.earlier.answer == fact or doubt.later.answer == fact)
-  }
-
+  prove every fact: Answer { own.has(fact) == player_gave(race, fact) }
+  prove every fact: Answer { replies.has(fact) == twin_sent(race, fact) }
+  prove every fact: Answer { quoted.has(fact) == hare_quoted(race, fact) }
   Set.of(own + replies + quoted).keys()
 }
 
