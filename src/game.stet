@@ -146,7 +146,7 @@ fn Game.choose_excuse(edit self, line: Str, edit page: Page) {
 }
 
 fn Game.send(edit self, line: Str, edit page: Page) {
-  proved require @race.turn() is :burrow
+  proved require not @is_choosing_excuse and @race.turn() is :burrow
 
   her_lap = @race.lap + 1
   facts = typing.parse_facts(line, @race.sendable()) else {
