@@ -9,7 +9,10 @@ pub type Page { pub readonly lines: List<Text> = [] }
 pub fn Page.new() -> Page { Page {} }
 
 // Wraps text to `columns`, with the label before the first line and an indent before the others.
+// The text has single spaces between its words, so one that fits needs no work.
 pub fn hanging(label: Str, text: Str, columns: Int) -> List<Text> {
+  if label.size + text.size <= columns { return [label + text] }
+
   var lines = List<Text>()
   for row in wrapping.at_spaces(text, F64(columns - label.size), word => F64(word.size)) {
     lines.push(if lines.is_empty() { label + row } else { " ".repeat(label.size) + row })

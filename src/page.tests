@@ -1,4 +1,4 @@
-import ./playthrough { flowing }
+import ./playthrough { all_answers, flowing }
 
 pub fn expect_item_layout(lines: [Text]) {
   for at, line in lines {
@@ -15,4 +15,17 @@ test "an item of any length keeps its words, and fills each line" (sizes: List<u
   page.list_item(text)
   expect flowing(page.lines) == text
   expect_item_layout(page.lines)
+}
+
+test "a text that just fits has one line, and one more letter wraps it" {
+  expect hanging("A: ", "one two", 10) == ["A: one two"]
+  expect hanging("A: ", "one four", 10) == ["A: one", "   four"]
+}
+
+test "the words of every answer are single-spaced, as hanging expects" {
+  for answer in all_answers() {
+    var texts: List<Text> = [answer.line(), answer.retort()]
+    if not answer.is_excuse() { texts.push(answer.hint()) }
+    for text in texts { expect flowing([text]) == text }
+  }
 }
